@@ -1,0 +1,118 @@
+// What a deer makes of the clacks that it has heard, and when it expects the next.
+
+// A deer can't tell apart two times that differ by this many ticks or fewer. It's wide enough that
+// a beat which a player keeps by hand counts as regular.
+pub const slack = 6
+
+// A guess at the intervals between clacks. `repeating` begins with the interval that's due next.
+pub type Guess = repeating(List<Size>) | roughly(Size)
+
+pub fn Guess.next_interval(self) -> Size {
+  match self {
+    :repeating(pattern) => pattern[0]
+    :roughly(interval) => interval
+  }
+}
+
+fn sound_alike(a: Size, b: Size) -> Bool { (a - b).abs() <= slack }
+
+// How many of the latest intervals, without a break, sound like the one `period` places earlier.
+fn echoes(intervals: [Size], period: Size) -> Size {
+  require period <= intervals.size
+
+  claim result <= intervals.size - period
+  claim every i in intervals.size - result..intervals.size {
+    sound_alike(intervals[i], intervals[i - period])
+  }
+
+  claim result == intervals.size - period
+    or not sound_alike(
+      intervals[intervals.size - result - 1],
+      intervals[intervals.size - result - 1 - period],
+    )
+
+  for i in reverse period..intervals.size {
+    if not sound_alike(intervals[i], intervals[i - period]) { return intervals.size - 1 - i }
+  }
+
+  intervals.size - period
+}
+
+// The length of a pattern that has just been heard twice over. Of several, it's the one that goes
+// back furthest, and then the shortest.
+fn best_period(intervals: [Size]) -> Size? {
+  claim if result is some(chosen) { 1 <= chosen <= intervals.size / 2 }
+  claim every period in 1..intervals.size / 2 + 1 {
+    if echoes(intervals, period) >= period {
+      result is some(chosen) and echoes(intervals, chosen) >= echoes(intervals, period)
+    }
+  }
+
+  var best: Size? = none, most_echoes = 0
+  for period in 1..intervals.size / 2 + 1 {
+    invariant if best is some(chosen) {
+      most_echoes == echoes(intervals, chosen)
+    } else {
+      most_echoes == 0
+    }
+
+    invariant every tried in 1..period {
+      if echoes(intervals, tried) >= tried { most_echoes >= echoes(intervals, tried) }
+    }
+
+    count = echoes(intervals, period)
+    if count >= period and count > most_echoes { (best, most_echoes) = (period, count) }
+  }
+
+  best
+}
+
+// These intervals are one pattern of that length, repeated at least twice.
+pub spec fn is_regular(intervals: [Size], period: Int) -> Bool {
+  1 <= period <= intervals.size / 2
+    and every i in period..intervals.size { intervals[i] == intervals[i - period] }
+}
+
+// With no pattern to go on, the guess is the average of the last `memory` intervals.
+pub fn guess(intervals: [Size], memory: Size) -> Guess? {
+  require memory >= 1
+
+  // Any regular rhythm is learned, however long its pattern.
+  claim every period: Int {
+    if is_regular(intervals, period) {
+      result is some(guessed)
+        and (guessed.next_interval() - intervals[intervals.size - period]).abs() <= slack
+    }
+  }
+
+  if intervals.is_empty() { return none }
+  if best_period(intervals) is some(period) { return :repeating(intervals.last_items(period)) }
+
+  recent = intervals.last_items(memory)
+  :roughly(recent.sum() / recent.size)
+}
+
+pub type Ear {
+  pub readonly memory: Size,
+  pub readonly last_clack: Size? = none,
+  pub readonly intervals: List<Size> = [],
+} where memory >= 1
+
+pub fn Ear.new(memory: Size) -> Ear { Ear { memory } }
+
+pub fn Ear.hear(edit self, now: Size) {
+  claim @last_clack == now
+  claim if old @last_clack is some(last) {
+    @intervals == old @intervals + [now - last]
+  } else {
+    @intervals == old @intervals
+  }
+
+  if @last_clack is some(last) { @intervals.push(now - last) }
+  @last_clack = now
+}
+
+pub fn Ear.best_guess(self) -> Guess? { guess(@intervals, @memory) }
+
+// The tick at which the next clack is expected.
+pub fn Ear.prediction(self) -> Size? { (try @last_clack) + (try @best_guess()).next_interval() }
