@@ -34,6 +34,11 @@ pub table Tube | side: Side | capacity: Size | mouth: Point {
 // The stone that the tube's closed end strikes, which is where its clack comes from.
 pub fn Tube.stone(self) -> Point { at(@mouth.column + 8 * @side.outward, @mouth.row + 2) }
 
+// A place on the path that leads out from the stone, through the tube's bed and into the woods.
+pub fn Tube.path(self, paces: Size) -> Point {
+  at(@stone().column + paces * @side.outward, @stone().row)
+}
+
 pub const spring = at(39, 1)
 pub const pond = at(39, 19)
 

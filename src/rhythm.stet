@@ -116,3 +116,10 @@ pub fn Ear.best_guess(self) -> Guess? { guess(@intervals, @memory) }
 
 // The tick at which the next clack is expected.
 pub fn Ear.prediction(self) -> Size? { (try @last_clack) + (try @best_guess()).next_interval() }
+
+// All that's been heard is a regular rhythm with this period, and its next clack is due now.
+pub spec fn Ear.is_on_the_beat(self, period: Int, now: Int) -> Bool {
+  is_regular(@intervals, period)
+    and @last_clack is some(last)
+    and now == last + @intervals[@intervals.size - period]
+}

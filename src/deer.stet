@@ -1,0 +1,115 @@
+// One deer, which walks from the woods to its bed, grazes there, and reacts to clacks.
+import ./bed { Bed }
+import ./fright { Percent }
+import ./layout { Point, Tube }
+import ./rhythm { Ear }
+
+// `memory` is how many intervals it averages when it hears no pattern.
+pub table Kind | title: Str | memory: Size | ticks_per_pace: Size {
+  fawn         | "Fawn"     | 1            | 9
+  buck         | "Buck"     | 2            | 10
+  doe          | "Doe"      | 4            | 11
+  stag         | "Stag"     | 8            | 12
+}
+
+// How far the edge of the woods is from a tube's stone.
+pub const woods_paces = 26
+
+pub const flinching_fright = 10
+pub const bolting_fright = 30
+
+pub type Reaction = ignores | flinches | bolts
+
+pub fn reaction_to(felt: Percent) -> Reaction {
+  if felt >= bolting_fright {
+    :bolts
+  } else if felt >= flinching_fright {
+    :flinches
+  } else {
+    :ignores
+  }
+}
+
+pub type Activity =
+  | walking(ticks: Size)
+  | grazing
+  | frozen(ticks: Size)
+  | fleeing(paces: Size)
+  | sated
+
+pub type Deer {
+  pub readonly kind: Kind,
+  pub readonly tube: Tube,  // the one beside its bed
+  pub readonly ear: Ear,
+  pub readonly paces: Size = woods_paces,  // from that tube's stone
+  pub readonly activity: Activity = :walking(0),
+}
+
+pub fn Deer.new(kind: Kind, tube: Tube) -> Deer { Deer { kind, tube, ear: Ear.new(kind.memory) } }
+
+pub fn Deer.nose(self) -> Point { @tube.path(@paces) }
+
+// The fright that it would get if this tube clacked at this tick.
+pub fn Deer.fright_from(self, clacking: Tube, now: Size) -> Percent {
+  claim if @ear.prediction() is some(predicted) and (now - predicted).abs() <= rhythm.slack {
+    result == 0
+  }
+
+  fright.of(fright.distance_squared(@nose(), clacking.stone()), fright.miss(@ear.prediction(), now))
+}
+
+// Reacts to a clack, and only then learns from it.
+pub fn Deer.hear(edit self, clacking: Tube, now: Size) -> Reaction {
+  claim result == reaction_to((old self).fright_from(clacking, now))
+
+  // The next clack of a regular rhythm makes no difference to what it's doing.
+  claim every period: Int {
+    if (old @ear).is_on_the_beat(period, now) { result is :ignores and @activity == old @activity }
+  }
+
+  felt = @fright_from(clacking, now)
+  reaction = reaction_to(felt)
+
+  // A second clack never cuts short what the first one began.
+  @activity = match (reaction, @activity) {
+    (:ignores, _) | (:flinches, :fleeing(_)) => @activity
+    (:flinches, :frozen(ticks)) => :frozen(max(ticks, felt))
+    (:flinches, _) => :frozen(felt)
+    (:bolts, :fleeing(paces)) => :fleeing(max(paces, flight_paces(felt)))
+    (:bolts, _) => :fleeing(flight_paces(felt))
+  }
+
+  @ear.hear(now)
+  reaction
+}
+
+fn flight_paces(felt: Percent) -> Size { felt * 2 / 3 }
+
+// Moves on by one tick.
+pub fn Deer.step(edit self, edit its_bed: Bed) {
+  // It takes one bite at most, and only if it has reached the plants and isn't frightened.
+  claim its_bed == old its_bed
+    or (its_bed.bites_left == old its_bed.bites_left - 1
+      and old @paces <= (old its_bed).edge()
+      and not (old @activity is :frozen(_) | :fleeing(_)))
+
+  match @activity {
+    :frozen(ticks) => @activity = if ticks > 1 { :frozen(ticks - 1) } else { :walking(0) }
+    :fleeing(paces) => {
+      @paces += 1
+      @activity = if paces > 1 { :fleeing(paces - 1) } else { :walking(0) }
+    }
+    :walking(ticks) if @paces > its_bed.edge() => @walk(ticks + 1)
+    _ if @paces > its_bed.edge() => @activity = :walking(0)
+    _ if its_bed.standing() == 0 => @activity = :sated
+    else => {
+      @activity = :grazing
+      its_bed.bite()
+    }
+  }
+}
+
+fn Deer.walk(edit self, ticks: Size) {
+  if ticks == @kind.ticks_per_pace { @paces -= 1 }
+  @activity = :walking(ticks % @kind.ticks_per_pace)
+}

@@ -1,0 +1,65 @@
+// A doe that has heard these clacks from across the garden, and has just taken her first bite.
+fn grazing_doe(clacks: [Size]) -> (Deer, Bed) {
+  var doe = Deer.new(:doe, :upper_left), plants = Bed.new()
+  for tick in clacks { _ = doe.hear(:lower_right, tick) }
+  while doe.activity is not :grazing { doe.step(edit plants) }
+  (doe, plants)
+}
+
+fn reaction_after(clacks: [Size], clacking: Tube, now: Size) -> Reaction {
+  var doe = grazing_doe(clacks).0
+  doe.hear(clacking, now)
+}
+
+test "an undisturbed deer eats each plant from right beside it, and then rests" {
+  var visitor = Deer.new(each(Kind.all), :lower_right), plants = Bed.new()
+  for _ in 0..2000 {
+    before = plants
+    visitor.step(edit plants)
+    if plants != before { expect visitor.paces == 2 * before.standing() + 1 }
+  }
+
+  expect plants.standing() == 0 and visitor.activity is :sated
+}
+
+test "the further a clack is from the beat, early or late, the stronger the reaction" {
+  expect [150, 175, 200, 225, 250].map(now => reaction_after([0, 100], :upper_left, now))
+    == [:bolts, :flinches, :ignores, :flinches, :bolts]
+}
+
+test "the same surprise does less from further away" {
+  expect reaction_after([0, 100], :upper_left, 250) is :bolts
+  expect reaction_after([0, 100], :lower_left, 250) is :flinches
+  expect reaction_after([0, 100], :lower_right, 250) is :ignores
+}
+
+test "a deer that bolts runs out of sight without eating, and comes back" {
+  var (doe, plants) = grazing_doe([])
+  before = plants
+  _ = doe.hear(:upper_left, 0)
+  while doe.activity is :fleeing(_) { doe.step(edit plants) }
+  expect doe.nose().column < 0
+  while doe.paces > plants.edge() { doe.step(edit plants) }
+  expect plants == before
+  doe.step(edit plants)
+  expect doe.activity is :grazing
+}
+
+test "a deer that flinches stops eating for a tick for each point of fright" {
+  var (doe, plants) = grazing_doe([0, 100])
+  before = plants
+  felt = doe.fright_from(:upper_left, 225)
+  _ = doe.hear(:upper_left, 225)
+  for _ in 0..felt { doe.step(edit plants) }
+  expect plants == before
+  doe.step(edit plants)
+  expect plants != before
+}
+
+test "a fainter clack doesn't shorten a flight" {
+  var doe = grazing_doe([]).0
+  _ = doe.hear(:upper_left, 0)
+  flight = doe.activity
+  _ = doe.hear(each(Tube.all), 1)
+  expect doe.activity == flight
+}
