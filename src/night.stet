@@ -1,0 +1,76 @@
+// One game: a night in the garden, from dusk to dawn.
+import random
+import ./bed { Bed }
+import ./deer { Deer, Kind, Reaction }
+import ./fright
+import ./layout { Gate, Tube }
+import ./ticks
+import ./waterworks { Waterworks }
+
+pub const dawn = 120 * ticks.per_second
+pub const plants_at_dusk = Tube.all.size * bed.plants
+
+// Each deer comes at some moment in its own spell of this length.
+const arrival_spell = 8 * ticks.per_second
+
+type Arrival { tick: Size, kind: Kind, tube: Tube }
+
+// What one deer made of a clack.
+pub data Impression { missed_by: Size, reaction: Reaction }
+
+// `impressions` is in the herd's order, and leaves out the deer that hadn't come yet.
+pub data Clack { tick: Size, tube: Tube, impressions: List<Impression> }
+
+pub type Night {
+  pub readonly now: Size = 0,
+  pub readonly works: Waterworks,
+  pub readonly beds: [Bed; 4],
+  pub readonly herd: List<Deer> = [],
+  pub readonly clacks: List<Clack> = [],
+  arrivals: List<Arrival>,
+}
+  claim @now <= dawn
+
+// The seed decides which deer goes for which bed, and when.
+pub fn Night.new(seed: Int) -> Night {
+  var rng = random.new(seed), kinds = Kind.all, tubes = Tube.all
+  rng.shuffle(edit kinds)
+  rng.shuffle(edit tubes)
+  arrivals = List.filled_by(kinds.size, i => Arrival {
+    tick: i * arrival_spell + rng.between(1, arrival_spell),
+    kind: kinds[i],
+    tube: tubes[i],
+  })
+
+  Night { works: Waterworks.new(), beds: [Bed.new(); 4], arrivals }
+}
+
+pub fn Night.is_over(self) -> Bool { @now == dawn }
+pub fn Night.bed_by(self, tube: Tube) -> Bed { @beds[Int(tube)] }
+pub fn Night.surviving_plants(self) -> Size { @beds.sum(plants => plants.standing()) }
+pub fn Night.flip(edit self, gate: Gate) { @works.flip(gate) }
+
+// Moves on by one tick.
+pub fn Night.step(edit self) {
+  claim if old @is_over() { identical(self, old self) } else { @now == old @now + 1 }
+
+  if @is_over() { return }
+  @now += 1
+  for arrival in @arrivals {
+    if arrival.tick == @now { @herd.push(Deer.new(arrival.kind, arrival.tube)) }
+  }
+
+  // Clacks come before bites, so that one in the nick of time still saves a plant.
+  for tube in @works.step() { @clacks.push(sound(edit @herd, tube, @now)) }
+  for edit visitor in @herd { visitor.step(edit @beds[Int(visitor.tube)]) }
+}
+
+fn sound(edit herd: List<Deer>, tube: Tube, now: Size) -> Clack {
+  var impressions = List<Impression>()
+  for edit visitor in herd {
+    missed_by = fright.miss(visitor.ear.prediction(), now)
+    impressions.push(Impression { missed_by, reaction: visitor.hear(tube, now) })
+  }
+
+  Clack { tick: now, tube, impressions }
+}

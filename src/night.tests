@@ -1,0 +1,79 @@
+import ./layout { Side }
+
+fn Night.open(edit self, gate: Gate, side: Side) {
+  if @works.open_side(gate) != side { @flip(gate) }
+}
+
+fn Night.aim_at(edit self, tube: Tube) {
+  @open(:middle, tube.side)
+  is_upper = tube is :upper_left | :upper_right
+  @open(
+    if tube.side is :left { :left } else { :right },
+    if is_upper { tube.side } else { tube.side.opposite() },
+  )
+}
+
+type Player = idle(Tube) | blind(ticks: Size)
+
+fn play(seed: Int, player: Player) -> Night {
+  var night = Night.new(seed), rng = random.new(seed)
+  while not night.is_over() {
+    match player {
+      :idle(tube) => night.aim_at(tube)
+      :blind(spell) => if rng.below(spell) == 0 { night.flip(Gate.all[rng.below(3)]) }
+    }
+
+    night.step()
+  }
+
+  night
+}
+
+test "four different deer come in the first 32 seconds, one to each bed" (seed: Int) {
+  var night = Night.new(seed)
+  for _ in 0..640 { night.step() }
+  expect Tube.all.all(tube => night.herd.count(visitor => visitor.tube == tube) == 1)
+  expect Kind.all.all(kind => night.herd.count(visitor => visitor.kind == kind) == 1)
+}
+
+test "if the gates are left alone, the deer get used to it and eat everything" {
+  night = play(each(0..5), :idle(each(Tube.all)))
+  late = night.clacks.filter(clack => clack.tick > dawn / 2)
+  expect late.size >= 10 and night.surviving_plants() == 0
+  for clack in late {
+    expect clack.impressions == List.filled(4, Impression { missed_by: 0, reaction: :ignores })
+  }
+}
+
+test "a bed only loses a bite when its own deer is grazing at its edge" (
+  seed: Int,
+  moves: List<(Gate, u8)>,
+) {
+  var night = Night.new(seed)
+  for (gate, wait) in moves {
+    night.flip(gate)
+    for _ in 0..wait {
+      before = night.beds
+      night.step()
+      for tube in Tube.all {
+        if night.bed_by(tube) == before[Int(tube)] { continue }
+        expect night.herd.any(
+          visitor => visitor.tube == tube
+            and visitor.activity is :grazing
+            and visitor.paces == before[Int(tube)].edge()
+        )
+      }
+    }
+  }
+}
+
+test "each deer has learned the intervals between all the clacks since it came" {
+  night = play(each(0..5), :blind(20))
+  for i, visitor in night.herd {
+    heard = night.clacks.filter(clack => clack.impressions.size > i)
+    expect visitor.ear.intervals.size == heard.size - 1
+    for n, interval in visitor.ear.intervals {
+      expect interval == heard[n + 1].tick - heard[n].tick
+    }
+  }
+}
