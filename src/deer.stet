@@ -16,7 +16,7 @@ pub table Kind | title: Str | memory: Size | ticks_per_pace: Size {
 pub const woods_paces = 26
 
 pub const flinching_fright = 10
-pub const bolting_fright = 30
+pub const bolting_fright = 40
 
 pub type Reaction = ignores | flinches | bolts
 
@@ -70,20 +70,19 @@ pub fn Deer.hear(edit self, clacking: Tube, now: Size) -> Reaction {
   felt = @fright_from(clacking, now)
   reaction = reaction_to(felt)
 
-  // A second clack never cuts short what the first one began.
+  // Each point of fright is a tick of standing still, or a pace of flight. A second clack never
+  // cuts short what the first one began.
   @activity = match (reaction, @activity) {
     (:ignores, _) | (:flinches, :fleeing(_)) => @activity
     (:flinches, :frozen(ticks)) => :frozen(max(ticks, felt))
     (:flinches, _) => :frozen(felt)
-    (:bolts, :fleeing(paces)) => :fleeing(max(paces, flight_paces(felt)))
-    (:bolts, _) => :fleeing(flight_paces(felt))
+    (:bolts, :fleeing(paces)) => :fleeing(max(paces, felt))
+    (:bolts, _) => :fleeing(felt)
   }
 
   @ear.hear(now)
   reaction
 }
-
-fn flight_paces(felt: Percent) -> Size { felt * 2 / 3 }
 
 // Moves on by one tick.
 pub fn Deer.step(edit self, edit its_bed: Bed) {

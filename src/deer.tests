@@ -23,14 +23,14 @@ test "an undisturbed deer eats each plant from right beside it, and then rests" 
 }
 
 test "the further a clack is from the beat, early or late, the stronger the reaction" {
-  expect [150, 175, 200, 225, 250].map(now => reaction_after([0, 100], :upper_left, now))
+  expect [110, 160, 200, 240, 290].map(now => reaction_after([0, 100], :upper_left, now))
     == [:bolts, :flinches, :ignores, :flinches, :bolts]
 }
 
 test "the same surprise does less from further away" {
-  expect reaction_after([0, 100], :upper_left, 250) is :bolts
-  expect reaction_after([0, 100], :lower_left, 250) is :flinches
-  expect reaction_after([0, 100], :lower_right, 250) is :ignores
+  expect reaction_after([0, 100], :upper_left, 300) is :bolts
+  expect reaction_after([0, 100], :lower_left, 300) is :flinches
+  expect reaction_after([0, 100], :lower_right, 300) is :ignores
 }
 
 test "a deer that bolts runs out of sight without eating, and comes back" {
@@ -48,8 +48,8 @@ test "a deer that bolts runs out of sight without eating, and comes back" {
 test "a deer that flinches stops eating for a tick for each point of fright" {
   var (doe, plants) = grazing_doe([0, 100])
   before = plants
-  felt = doe.fright_from(:upper_left, 225)
-  _ = doe.hear(:upper_left, 225)
+  felt = doe.fright_from(:upper_left, 240)
+  _ = doe.hear(:upper_left, 240)
   for _ in 0..felt { doe.step(edit plants) }
   expect plants == before
   doe.step(edit plants)

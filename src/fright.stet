@@ -5,7 +5,7 @@ import ./rhythm { slack }
 pub type Percent = Int where 0 <= it <= 100
 
 // A clack that's this many ticks early or late is as surprising as one can be.
-const utter_miss = 60
+const utter_miss = 100
 
 // At this many columns from the stone, a clack is half as frightening as right beside it.
 const half_distance = 14

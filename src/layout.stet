@@ -25,10 +25,10 @@ pub table Gate | place: Point {
 // `mouth` is where the open end is when the tube is level. It's a row higher at rest, and a row
 // lower when tipped. The spring gives a drop each tick, so a capacity is also a time to fill.
 pub table Tube | side: Side | capacity: Size | mouth: Point {
-  upper_left   | :left      | 60             | at(33, 7)
-  upper_right  | :right     | 70             | at(45, 7)
-  lower_left   | :left      | 110            | at(33, 14)
-  lower_right  | :right     | 100            | at(45, 14)
+  upper_left   | :left      | 40             | at(33, 7)
+  upper_right  | :right     | 50             | at(45, 7)
+  lower_left   | :left      | 100            | at(33, 14)
+  lower_right  | :right     | 110            | at(45, 14)
 }
 
 // The stone that the tube's closed end strikes, which is where its clack comes from.

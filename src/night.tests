@@ -13,20 +13,43 @@ fn Night.aim_at(edit self, tube: Tube) {
   )
 }
 
-type Player = idle(Tube) | blind(ticks: Size)
+type Player = idle(Tube) | in_turn(ticks: Size) | blind(ticks: Size) | cunning
+
+// Trips the tube that would put the nearest deer to flight, or else tops up the emptiest.
+fn cunning_choice(night: Night) -> Tube {
+  for visitor in night.herd.sorted_by(
+    visitor => visitor.paces - night.bed_by(visitor.tube).edge()
+  ) {
+    tube = night.works.bamboo(visitor.tube)
+    lacking = tube.capacity - tube.water
+    if lacking <= 40
+        and night.bed_by(visitor.tube).standing() > 0
+        and visitor.fright_from(visitor.tube, night.now + lacking + 20) >= deer.bolting_fright {
+      return visitor.tube
+    }
+  }
+
+  Tube.all.max_by(tube => tube.capacity - night.works.bamboo(tube).water) else panic("no tubes")
+}
 
 fn play(seed: Int, player: Player) -> Night {
   var night = Night.new(seed), rng = random.new(seed)
   while not night.is_over() {
     match player {
       :idle(tube) => night.aim_at(tube)
+      :in_turn(spell) => night.aim_at(Tube.all[night.now / spell % 4])
       :blind(spell) => if rng.below(spell) == 0 { night.flip(Gate.all[rng.below(3)]) }
+      :cunning => if night.now % 10 == 0 { night.aim_at(cunning_choice(night)) }
     }
 
     night.step()
   }
 
   night
+}
+
+fn saved_in_ten_nights(player: Player) -> Int {
+  List.filled_by(10, seed => play(seed, player).surviving_plants()).sum()
 }
 
 test "four different deer come in the first 32 seconds, one to each bed" (seed: Int) {
@@ -76,4 +99,14 @@ test "each deer has learned the intervals between all the clacks since it came" 
       expect interval == heard[n + 1].tick - heard[n].tick
     }
   }
+}
+
+test "priming the tubes and choosing the moment saves over three quarters of the plants" {
+  expect saved_in_ten_nights(:cunning) > 180
+}
+
+test "flipping gates blindly, or feeding the tubes in turn, saves under half" {
+  spell = each(5, 20, 40, 60, 100)
+  expect saved_in_ten_nights(:blind(spell)) < 120
+  expect saved_in_ten_nights(:in_turn(spell)) < 120
 }

@@ -32,15 +32,15 @@ test "each gate's key turns its arrow, in either case" {
 
 test "a tube shows how full it is, and its spill is seen going down the channel beneath" {
   var screen = Screen.new()
-  screen.wait(38)
+  screen.wait(28)
   expect screen.text().contains("50%")
-  screen.wait(30)
+  screen.wait(20)
   for row in 9..=12 {
     expect screen.text().lines()[row].char_list()[33] == '█'
     screen.wait(1)
   }
 
-  expect screen.text().lines()[12].contains("54%")
+  expect screen.text().lines()[12].contains("40%")
 }
 
 test "a window that's too small says so, and the water waits until it's larger" {
@@ -49,6 +49,6 @@ test "a window that's too small says so, and the water waits until it's larger" 
   expect screen.text().contains("needs 79 columns")
   screen.session.resize((120, 40))
   expect screen.text().contains("◂S")
-  screen.wait(38)
+  screen.wait(28)
   expect screen.text().contains("50%")
 }

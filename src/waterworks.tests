@@ -30,17 +30,17 @@ test "the gates can send the stream to each tube alone" {
 test "left alone, the upper tube keeps a beat, and every second spill tips the one beneath" {
   var works = Waterworks.new()
 
-  // The first clack takes 8 cells of channel, 60 drops and a swing of 10 ticks.
-  expect works.run(220)
-    == [(78, :upper_left), (148, :upper_left), (152, :lower_left), (218, :upper_left)]
+  // The first clack takes 8 cells of channel, 40 drops and a swing of 10 ticks.
+  expect works.run(160)
+    == [(58, :upper_left), (108, :upper_left), (122, :lower_left), (158, :upper_left)]
 }
 
 test "a tube that's left nearly full can be tripped later, within a second" {
   var works = Waterworks.new()
-  expect works.run(59).is_empty()
+  expect works.run(39).is_empty()
   works.flip(:middle)
   works.flip(:right)
-  expect works.run(80).is_empty() and works.bamboo(:upper_left).water == 58
+  expect works.run(80).is_empty() and works.bamboo(:upper_left).water == 38
   works.flip(:middle)
   expect works.run(20) == [(19, :upper_left)]
 }
