@@ -1,17 +1,18 @@
 // What the screen shows, and what each key does.
 import extra/term_ui as ui
 import extra/tui { Frame }
+import ./draw_garden
 import ./draw_water { gate_key }
 import ./ink
 import ./layout { Gate }
+import ./night { Night }
 import ./ticks
-import ./waterworks { Waterworks }
 
 const columns_needed = 79
 const rows_needed = 24
 
 // This runs again after every key or timer, so it only changes the state inside a handler.
-pub fn show(edit works: Waterworks) {
+pub fn show(edit tonight: Night) {
   if is_letter_pressed('Q') { ui.quit() }
   ui.with_size((columns, rows) => {
     // The night waits while it can't be seen.
@@ -21,23 +22,24 @@ pub fn show(edit works: Waterworks) {
       )
     }
 
-    respond(edit works)
+    respond(edit tonight)
     ui.canvas((edit frame) => {
       var picture = Frame.new((columns_needed, rows_needed))
       darken(edit picture)
-      draw_water.draw(edit picture, works)
+      draw_water.draw(edit picture, tonight.works)
+      draw_garden.draw(edit picture, tonight)
       darken(edit frame)
       frame.put_frame((columns - columns_needed) / 2, (rows - rows_needed) / 2, picture)
     })
   })
 }
 
-fn respond(edit works: Waterworks) {
+fn respond(edit tonight: Night) {
   for gate in Gate.all {
-    if is_letter_pressed(gate_key(gate)) { works.flip(gate) }
+    if is_letter_pressed(gate_key(gate)) { tonight.flip(gate) }
   }
 
-  if ui.every("tick", ticks.length) { _ = works.step() }
+  if ui.every("tick", ticks.length) { tonight.step() }
 }
 
 fn is_letter_pressed(capital: Char) -> Bool {

@@ -1,14 +1,14 @@
 // The program on a screen with no terminal.
-type Screen { works: Waterworks, session: ui.Session }
+type Screen { tonight: Night, session: ui.Session }
 
 fn Screen.new(size: (Int, Int) = (80, 24)) -> Screen {
-  var screen = Screen { works: Waterworks.new(), session: ui.Session.new(size) }
+  var screen = Screen { tonight: Night.new(1), session: ui.Session.new(size) }
   _ = screen.text()
   screen
 }
 
 fn Screen.text(edit self) -> Text {
-  @session.render((edit provider) => with ui.View = edit provider { show(edit @works) }).text()
+  @session.render((edit provider) => with ui.View = edit provider { show(edit @tonight) }).text()
 }
 
 fn Screen.press(edit self, keys: Str) {
@@ -51,4 +51,13 @@ test "a window that's too small says so, and the water waits until it's larger" 
   expect screen.text().contains("◂S")
   screen.wait(28)
   expect screen.text().contains("50%")
+}
+
+test "deer face the beds from both sides, and the plants that are drawn are those still standing" {
+  var screen = Screen.new()
+  expect screen.text().count("✿") == 24
+  for _ in 0..1000 { screen.tonight.step() }
+  expect screen.tonight.surviving_plants() < 24
+  expect screen.text().count("Ψ") == screen.tonight.surviving_plants()
+  expect screen.text().contains("││   Ψ") and screen.text().contains("Ψ   ││")
 }

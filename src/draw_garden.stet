@@ -1,0 +1,43 @@
+// Draws the beds and the deer.
+import extra/tui { Frame }
+import ./bed { Bed }
+import ./deer { Deer }
+import ./ink
+import ./layout { Tube, at }
+import ./night { Night }
+import ./sprites
+
+pub fn draw(edit frame: Frame, tonight: Night) {
+  sprites.draw(edit frame, sprites.pine_bough, at(17, 4), :left, ink.moss)
+  sprites.draw(edit frame, sprites.pine_bough, at(61, 4), :right, ink.moss)
+  for tube in Tube.all { draw_bed(edit frame, tube, tonight.bed_by(tube)) }
+  for visitor in tonight.herd { draw_deer(edit frame, visitor, tonight.now) }
+}
+
+fn draw_bed(edit frame: Frame, tube: Tube, plants: Bed) {
+  for paces in 1..deer.woods_paces {
+    ground = tube.path(paces)
+    is_soil = paces <= bed.paces_to(bed.plants)
+    frame.put(ground.column, ground.row, "▀", if is_soil { ink.wood } else { ink.moss })
+  }
+
+  for number in 1..=plants.standing() {
+    root = tube.path(bed.paces_to(number))
+    frame.put(root.column, root.row - 1, "Ψ", ink.leaf)
+    if plants.plant(number) is :whole {
+      frame.put(root.column, root.row - 2, "✿", ink.blossom(tube))
+    }
+  }
+}
+
+fn draw_deer(edit frame: Frame, visitor: Deer, now: Size) {
+  sprite = sprites.of_deer(visitor, now)
+  side = visitor.tube.side
+  if visitor.activity is :fleeing(_) {
+    // It turns on the spot, so its nose is where its tail was.
+    nose = visitor.tube.path(visitor.paces + sprite[0].char_count() - 1)
+    sprites.draw(edit frame, sprite, nose, side.opposite(), ink.coat(visitor.kind))
+  } else {
+    sprites.draw(edit frame, sprite, visitor.nose(), side, ink.coat(visitor.kind))
+  }
+}

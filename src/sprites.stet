@@ -1,0 +1,53 @@
+// The pictures of deer and scenery. Each is written for the left of the garden, and is mirrored on
+// the right.
+import extra/tui { Frame, Style }
+import ./deer { Deer, Kind }
+import ./layout { Point, Side }
+
+pub const pine_bough: [Text; 3] = [
+  "▄▄███▄▄   ▄▄██▄▄  ",
+  "━━━┳━━━━━━━┛      ",
+  " ▀▀▀▀▀            ",
+]
+
+table crown(kind: Kind) -> Str {
+  :fawn => " ╻╻"
+  :doe  => `\ /`
+  :buck => "Y Y"
+  :stag => "╚╦╝"
+}
+
+pub fn of_deer(visitor: Deer, now: Size) -> [Text; 4] {
+  top = crown(visitor.kind)
+  body = if visitor.kind is :fawn { "▀▓▓▓▓▓" } else { "▀█████" }
+  jaw = if now / 5 % 2 == 0 { "▄" } else { "█" }
+  legs = match visitor.activity {
+    :fleeing(_) => `//   \\  `
+    :walking(_) if visitor.paces % 2 == 0 => ` /\ /\   `
+    else => " ││ ││   "
+  }
+
+  match visitor.activity {
+    :grazing => ["", "      {top}", "{body}▀█{jaw}", legs]
+    :sated => ["", "  z  {top} ", "      ██▄", "{body}▀  "]
+    :walking(_) | :frozen(_) | :fleeing(_) => ["     {top} ", "      ██▄", "{body}▀  ", legs]
+  }
+}
+
+// The sprite stands on the row of `front`, with its last column there and the rest toward `side`.
+pub fn draw(edit frame: Frame, rows: [Text], front: Point, side: Side, style: Style) {
+  for down, row in rows {
+    for back, char in row.char_list().reversed() {
+      if char == ' ' { continue }
+      shown = if side is :left { char } else { mirrored(char) }
+      frame.put(front.column + back * side.outward, front.row - rows.size + down, "{shown}", style)
+    }
+  }
+}
+
+table mirrored(char: Char) -> Char {
+  '/'  => '\\'
+  '\\' => '/'
+  '┛'  => '┗'
+  else => char
+}
