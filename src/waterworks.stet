@@ -1,5 +1,4 @@
 // The water's way from the spring to the pond, through gates, channels and tubes.
-import arrays
 import ./bamboo { Bamboo }
 import ./layout { Channel, Gate, Outlet, Side, Tube }
 
@@ -8,17 +7,18 @@ pub type Cells = List<Size> where it.size > 0
 
 pub type Waterworks {
   pub readonly gates: [Side; 3],
-  pub readonly tubes: [Bamboo; 4],
-  pub readonly channels: [Cells; 11],
+  pub readonly tubes: List<Bamboo>,
+  pub readonly channels: List<Cells>,
   pub readonly pond: Size = 0,
 }
+  claim @tubes.size == Tube.all.size and @channels.size == Channel.all.size
   claim every tube: Tube { @tubes[Int(tube)].capacity == tube.capacity }
 
 pub fn Waterworks.new() -> Waterworks {
   Waterworks {
     gates: [:left, :left, :right],
-    tubes: arrays.map(Tube.all, tube => Bamboo.new(tube.capacity)),
-    channels: arrays.map(Channel.all, channel => dry_cells(channel)),
+    tubes: Tube.all.map(tube => Bamboo.new(tube.capacity)),
+    channels: Channel.all.map(channel => dry_cells(channel)),
   }
 }
 
