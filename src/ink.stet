@@ -1,6 +1,6 @@
 // The garden's colors. Each has the night sky behind it, so that they show on a light terminal too.
 import extra/tui { Frame, Style }
-import ./deer { Kind }
+import ./deer { Kind, Reaction }
 import ./layout { Tube }
 
 fn on_night(color: u8) -> Style {
@@ -30,6 +30,12 @@ pub table coat(kind: Kind) -> Style {
   :buck => on_night(173)
   :doe  => on_night(180)
   :stag => on_night(145)
+}
+
+pub table mood(reaction: Reaction) -> Style {
+  :ignores  => on_night(244)
+  :flinches => on_night(179)
+  :bolts    => Style { ..on_night(120), bold: true }
 }
 
 pub fn put_centered(edit frame: Frame, column: Int, row: Int, text: Str, style: Style) {

@@ -1,6 +1,7 @@
 // What the screen shows, and what each key does.
 import extra/term_ui as ui
 import extra/tui { Frame }
+import ./draw_clacks
 import ./draw_garden
 import ./draw_water { gate_key }
 import ./ink
@@ -28,6 +29,7 @@ pub fn show(edit tonight: Night) {
       darken(edit picture)
       draw_water.draw(edit picture, tonight.works)
       draw_garden.draw(edit picture, tonight)
+      draw_clacks.draw(edit picture, tonight)
       darken(edit frame)
       frame.put_frame((columns - columns_needed) / 2, (rows - rows_needed) / 2, picture)
     })

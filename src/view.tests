@@ -61,3 +61,21 @@ test "deer face the beds from both sides, and the plants that are drawn are thos
   expect screen.text().count("Ψ") == screen.tonight.surviving_plants()
   expect screen.text().contains("││   Ψ") and screen.text().contains("Ψ   ││")
 }
+
+test "a clack shows under its own stone from the moment that it sounds, and then fades" {
+  var screen = Screen.new()
+  screen.wait(57)
+  expect not screen.text().contains("CLACK")
+  screen.wait(1)
+  expect screen.text().lines()[10].find_bytes("CLACK") == 23
+  screen.wait(12)
+  expect not screen.text().contains("CLACK")
+}
+
+test "deer that have learned the beat say so, for a moment after each clack" {
+  var screen = Screen.new()
+  while screen.tonight.now < 1208 { screen.tonight.step() }
+  expect screen.text().contains("CLACK") and screen.text().count("knew it") == 4
+  screen.wait(40)
+  expect screen.text().count("knew it") == 0
+}

@@ -1,0 +1,52 @@
+// Draws the sound of each clack, and what each deer made of it.
+import extra/tui { Frame }
+import ./deer { Deer }
+import ./ink { put_centered }
+import ./night { Clack, Impression, Night }
+import ./rhythm
+
+// How a clack looks as it rings out, with each picture lasting `ticks_per_ring`.
+const rings: [Text; 3] = ["CLACK", "( CLACK )", "(( CLACK ))"]
+const ticks_per_ring = 4
+
+const remark_ticks = 24
+
+pub fn draw(edit frame: Frame, tonight: Night) {
+  for clack in tonight.clacks { draw_sound(edit frame, clack, tonight.now) }
+
+  latest = tonight.clacks.last() else return
+  if tonight.now - latest.tick >= remark_ticks { return }
+  for i, impression in latest.impressions { draw_remark(edit frame, tonight.herd[i], impression) }
+}
+
+fn draw_sound(edit frame: Frame, clack: Clack, now: Size) {
+  ring = rings.get((now - clack.tick) / ticks_per_ring) else return
+  stone = clack.tube.stone()
+  put_centered(edit frame, stone.column, stone.row + 1, ring, ink.bright)
+}
+
+// A deer that ignores a clack shows why, so that the player can tell bad timing from bad aim.
+fn remark(impression: Impression) -> Str {
+  match impression.reaction {
+    :bolts => "!!!"
+    :flinches => "?!"
+    :ignores if impression.missed_by <= rhythm.slack => "knew it"
+    :ignores => "meh"
+  }
+}
+
+fn draw_remark(edit frame: Frame, visitor: Deer, impression: Impression) {
+  head = visitor.tube.path(visitor.paces + 2)
+  put_centered(
+    edit frame,
+    head.column,
+    head.row - 5,
+    remark(impression),
+    ink.mood(impression.reaction),
+  )
+}
+
+test "a deer only says that it knew if it predicted the clack" {
+  expect remark(Impression { missed_by: 6, reaction: :ignores }) == "knew it"
+  expect remark(Impression { missed_by: 7, reaction: :ignores }) == "meh"
+}
