@@ -35,7 +35,7 @@ pub table coat(kind: Kind) -> Style {
 pub table mood(reaction: Reaction) -> Style {
   :ignores  => on_night(244)
   :flinches => on_night(179)
-  :bolts    => Style { ..on_night(120), bold: true }
+  :bolts    => Style { ..on_night(114), bold: true }
 }
 
 pub fn put_centered(edit frame: Frame, column: Int, row: Int, text: Str, style: Style) {

@@ -2,6 +2,7 @@
 import extra/term_ui as ui
 import extra/tui { Frame }
 import ./draw_clacks
+import ./draw_forecast
 import ./draw_garden
 import ./draw_water { gate_key }
 import ./ink
@@ -30,6 +31,7 @@ pub fn show(edit tonight: Night) {
       draw_water.draw(edit picture, tonight.works)
       draw_garden.draw(edit picture, tonight)
       draw_clacks.draw(edit picture, tonight)
+      draw_forecast.draw(edit picture, tonight)
       darken(edit frame)
       frame.put_frame((columns - columns_needed) / 2, (rows - rows_needed) / 2, picture)
     })

@@ -1,0 +1,96 @@
+// Draws what each deer expects, so that the player can choose a moment. Each has a lane in which
+// time runs from left to right, with the present in the middle.
+import extra/tui { Frame }
+import ./deer { Deer, Reaction }
+import ./ink { put_centered }
+import ./layout { Tube }
+import ./night { Night }
+
+const legend_row = 19
+const first_column = 9
+const now_column = 39
+const last_column = 77
+const ticks_per_column = 5
+
+table arrow(tube: Tube) -> Str {
+  :upper_left  => "↖"
+  :upper_right => "↗"
+  :lower_left  => "↙"
+  :lower_right => "↘"
+}
+
+table glyph(reaction: Reaction) -> Str {
+  :ignores  => "·"
+  :flinches => "▂"
+  :bolts    => "▆"
+}
+
+table verb(reaction: Reaction) -> Str {
+  :ignores  => "ignore"
+  :flinches => "flinch"
+  :bolts    => "bolt"
+}
+
+pub fn draw(edit frame: Frame, tonight: Night) {
+  draw_legend(edit frame)
+  for tube in Tube.all { frame.put(now_column, lane_row(tube), "│", ink.plain) }
+  for i, visitor in tonight.herd {
+    draw_caption(edit frame, visitor, tonight.now)
+    draw_lane(edit frame, tonight, i)
+  }
+}
+
+fn lane_row(tube: Tube) -> Int { legend_row + 1 + Int(tube) }
+
+// What it would do, from where it stands, if the tube by its bed clacked at that tick.
+fn forecast(visitor: Deer, tick: Size) -> Reaction {
+  deer.reaction_to(visitor.fright_from(visitor.tube, tick))
+}
+
+fn draw_legend(edit frame: Frame) {
+  frame.put(1, legend_row, "● clack heard  ◆ expected", ink.faint)
+  for i, reaction in Reaction.all {
+    frame.put(52 + 10 * i, legend_row, "{glyph(reaction)} {verb(reaction)}", ink.mood(reaction))
+  }
+}
+
+// The lane's verdict on the present moment goes under the bed, where the player is looking.
+fn draw_caption(edit frame: Frame, visitor: Deer, now: Size) {
+  reaction = forecast(visitor, now)
+  (state, style) = if visitor.paces >= deer.woods_paces {
+    ("is away", ink.faint)
+  } else {
+    ("would {verb(reaction)}", ink.mood(reaction))
+  }
+
+  place = visitor.tube.path(16)
+  put_centered(edit frame, place.column, place.row + 1, "{visitor.kind.title} {state}", style)
+}
+
+fn draw_lane(edit frame: Frame, tonight: Night, index: Size) {
+  visitor = tonight.herd[index]
+  row = lane_row(visitor.tube)
+  frame.put(1, row, "{arrow(visitor.tube)} {visitor.kind.title}", ink.coat(visitor.kind))
+
+  for ahead in 1..=last_column - now_column {
+    reaction = forecast(visitor, tonight.now + ahead * ticks_per_column)
+    frame.put(now_column + ahead, row, glyph(reaction), ink.mood(reaction))
+  }
+
+  for clack in tonight.clacks {
+    if clack.impressions.get(index) is some(impression)
+        and column_of(clack.tick, tonight.now) is some(column) {
+      frame.put(column, row, "●", ink.mood(impression.reaction))
+    }
+  }
+
+  if visitor.ear.prediction() is some(tick) and column_of(tick, tonight.now) is some(column) {
+    frame.put(column, row, "◆", ink.coat(visitor.kind))
+  }
+}
+
+// Returns none for a tick that's off either end of the lane.
+fn column_of(tick: Size, now: Size) -> Int? {
+  column = now_column + (tick - now).floor_div(ticks_per_column)
+  if first_column <= column <= last_column { column } else { none }
+}

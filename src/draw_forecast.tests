@@ -1,0 +1,47 @@
+// A night on which nobody has touched the gates, so the upper left tube clacks at 58, 108, 158…
+fn left_alone_until(tick: Size) -> Night {
+  var tonight = Night.new(1)
+  while tonight.now < tick { tonight.step() }
+  tonight
+}
+
+fn drawn(tonight: Night) -> List<Text> {
+  var frame = Frame.new((79, 24))
+  draw(edit frame, tonight)
+  frame.text().lines().map(line => "{line}")
+}
+
+test "a lane has the clacks that were heard, the one that's expected, and the good moments" {
+  // The stag has heard 708, 722, 758, 808 and 822, and expects 858.
+  lines = drawn(left_alone_until(830))
+  expect lines[20]
+    == " ↖ Stag       ●  ●      ●         ●  ● │▂···◆····▂▂▂▂▂▂▂▂▆▆▆▆▆▆▆▆▆▆▆▆▆▆▆▆▆▆▆▆▆"
+  expect lines[10].starts_with(" Stag would flinch")
+}
+
+test "a deer's lane is empty until it comes" {
+  expect drawn(left_alone_until(0)).last_items(4).all(lane => lane.trim() == "│")
+}
+
+test "a caption says so when its deer has fled out of sight" {
+  var tonight = Night.new(1)
+  while not tonight.herd.any(visitor => visitor.nose().column < 0) { tonight.step() }
+  expect drawn(tonight)[10].contains("Stag is away")
+}
+
+test "a caption says what the deer then does when its tube clacks" {
+  var tonight = Night.new(each(0..8)), checked = 0
+  for _ in 0..900 {
+    before = tonight
+    tonight.step()
+    clack = tonight.clacks.last() else continue
+    if clack.tick < tonight.now { continue }
+    for i, visitor in before.herd {
+      if visitor.tube != clack.tube { continue }
+      expect forecast(visitor, clack.tick) == clack.impressions[i].reaction
+      checked += 1
+    }
+  }
+
+  expect checked >= 5
+}
