@@ -6,7 +6,7 @@ import io
 import screen_io { ScreenIo }
 import terminal
 import extra/term_ui as ui
-import ./night { Night }
+import ./game { Game }
 import ./view
 
 // Startle deer with tipping bamboo tubes, before they learn the rhythm.
@@ -16,7 +16,7 @@ data Options is cli.Cli {}
 const time_to_stop = 5s
 
 // Takes over the terminal, runs the view until it ends, and then puts the terminal back.
-fn run_on_screen(edit app: Night) -> ui.Ending {
+fn run_on_screen(edit app: Game) -> ui.Ending {
   (ending, received) = terminal.full_screen(time_to_stop, screen => with ScreenIo = screen.io() {
     ui.run(
       edit app,
@@ -32,7 +32,7 @@ fn run_on_screen(edit app: Night) -> ui.Ending {
 
 fn main() -> u8 {
   _ = cli.read<Options>("deer") catch e { return cli.report(e) }
-  var app = Night.new(Random.below(Int.max_value()))
+  var app = Game.new(Random.below(Int.max_value()))
   ending = run_on_screen(edit app) catch e {
     return io.report(1, "deer: can't use the terminal: {e}")
   }

@@ -4,17 +4,18 @@ import extra/tui { Frame }
 import ./draw_clacks
 import ./draw_forecast
 import ./draw_garden
+import ./draw_status
 import ./draw_water { gate_key }
+import ./game { Game }
 import ./ink
 import ./layout { Gate }
-import ./night { Night }
 import ./ticks
 
 const columns_needed = 79
 const rows_needed = 24
 
 // This runs again after every key or timer, so it only changes the state inside a handler.
-pub fn show(edit tonight: Night) {
+pub fn show(edit game: Game) {
   if is_letter_pressed('Q') { ui.quit() }
   ui.with_size((columns, rows) => {
     // The night waits while it can't be seen.
@@ -24,26 +25,32 @@ pub fn show(edit tonight: Night) {
       )
     }
 
-    respond(edit tonight)
+    respond(edit game)
     ui.canvas((edit frame) => {
-      var picture = Frame.new((columns_needed, rows_needed))
-      darken(edit picture)
-      draw_water.draw(edit picture, tonight.works)
-      draw_garden.draw(edit picture, tonight)
-      draw_clacks.draw(edit picture, tonight)
-      draw_forecast.draw(edit picture, tonight)
       darken(edit frame)
-      frame.put_frame((columns - columns_needed) / 2, (rows - rows_needed) / 2, picture)
+      frame.put_frame((columns - columns_needed) / 2, (rows - rows_needed) / 2, picture(game))
     })
   })
 }
 
-fn respond(edit tonight: Night) {
+fn respond(edit game: Game) {
+  if ui.is_pressed(:char(' ')) { game.toggle() }
   for gate in Gate.all {
-    if is_letter_pressed(gate_key(gate)) { tonight.flip(gate) }
+    if is_letter_pressed(gate_key(gate)) { game.flip(gate) }
   }
 
-  if ui.every("tick", ticks.length) { tonight.step() }
+  if game.phase is :playing and ui.every("tick", ticks.length) { game.step() }
+}
+
+fn picture(game: Game) -> Frame {
+  var frame = Frame.new((columns_needed, rows_needed))
+  darken(edit frame)
+  draw_water.draw(edit frame, game.tonight.works)
+  draw_garden.draw(edit frame, game.tonight)
+  draw_clacks.draw(edit frame, game.tonight)
+  draw_forecast.draw(edit frame, game.tonight)
+  draw_status.draw(edit frame, game)
+  frame
 }
 
 fn is_letter_pressed(capital: Char) -> Bool {

@@ -1,14 +1,21 @@
 // The program on a screen with no terminal.
-type Screen { tonight: Night, session: ui.Session }
+type Screen { game: Game, session: ui.Session }
 
-fn Screen.new(size: (Int, Int) = (80, 24)) -> Screen {
-  var screen = Screen { tonight: Night.new(1), session: ui.Session.new(size) }
+fn Screen.at_dusk() -> Screen {
+  var screen = Screen { game: Game.new(1), session: ui.Session.new((80, 24)) }
   _ = screen.text()
   screen
 }
 
+// The night has just begun.
+fn Screen.new() -> Screen {
+  var screen = Screen.at_dusk()
+  screen.press(" ")
+  screen
+}
+
 fn Screen.text(edit self) -> Text {
-  @session.render((edit provider) => with ui.View = edit provider { show(edit @tonight) }).text()
+  @session.render((edit provider) => with ui.View = edit provider { show(edit @game) }).text()
 }
 
 fn Screen.press(edit self, keys: Str) {
@@ -44,9 +51,10 @@ test "a tube shows how full it is, and its spill is seen going down the channel 
 }
 
 test "a window that's too small says so, and the water waits until it's larger" {
-  var screen = Screen.new(each((78, 24), (80, 23)))
-  screen.wait(20)
+  var screen = Screen.new()
+  screen.session.resize(each((78, 24), (80, 23)))
   expect screen.text().contains("needs 79 columns")
+  screen.wait(20)
   screen.session.resize((120, 40))
   expect screen.text().contains("◂S")
   screen.wait(28)
@@ -56,9 +64,9 @@ test "a window that's too small says so, and the water waits until it's larger" 
 test "deer face the beds from both sides, and the plants that are drawn are those still standing" {
   var screen = Screen.new()
   expect screen.text().count("✿") == 24
-  for _ in 0..1000 { screen.tonight.step() }
-  expect screen.tonight.surviving_plants() < 24
-  expect screen.text().count("Ψ") == screen.tonight.surviving_plants()
+  for _ in 0..1000 { screen.game.step() }
+  expect screen.game.tonight.surviving_plants() < 24
+  expect screen.text().count("Ψ") == screen.game.tonight.surviving_plants()
   expect screen.text().contains("││   Ψ") and screen.text().contains("Ψ   ││")
 }
 
@@ -74,8 +82,41 @@ test "a clack shows under its own stone from the moment that it sounds, and then
 
 test "deer that have learned the beat say so, for a moment after each clack" {
   var screen = Screen.new()
-  while screen.tonight.now < 1208 { screen.tonight.step() }
+  while screen.game.tonight.now < 1208 { screen.game.step() }
   expect screen.text().contains("CLACK") and screen.text().count("knew it") == 4
   screen.wait(40)
   expect screen.text().count("knew it") == 0
+}
+
+test "the night waits behind the instructions until Space is pressed" {
+  var screen = Screen.at_dusk()
+  screen.press("asd")
+  screen.wait(20)
+  expect screen.text().contains("A, S and D flip") and screen.text() == Screen.at_dusk().text()
+  screen.press(" ")
+  expect not screen.text().contains("A, S and D flip")
+  screen.wait(28)
+  expect screen.text().contains("50%")
+}
+
+test "a pause stops the water and the gates, and the night goes on from where it was" {
+  var screen = Screen.new()
+  screen.wait(28)
+  before = screen.text()
+  screen.press(" s")
+  screen.wait(50)
+  expect screen.text().contains("Paused")
+  screen.press(" ")
+  expect screen.text() == before
+  screen.wait(1)
+  expect screen.game.tonight.now == 29
+}
+
+test "the top line counts the plants, and the moon tells the time" {
+  var screen = Screen.new()
+  expect screen.text().starts_with(" 24 of 24 plants        dusk ☾···················· dawn")
+  for _ in 0..1200 { screen.game.step() }
+  left = screen.text().count("Ψ")
+  expect screen.text().starts_with(" {left} of 24 plants")
+  expect screen.text().contains("dusk ··········☾·········· dawn")
 }

@@ -1,0 +1,67 @@
+// Draws the top line of the screen, and the card that explains the game.
+import extra/tui { Frame }
+import ./game { Game, Phase }
+import ./ink { put_centered }
+import ./night
+
+const middle_column = 39
+const sky_columns = 21
+
+table keys(phase: Phase) -> Str {
+  :dusk    => "Space begin  Q quit"
+  :playing => "Space pause  Q quit"
+  :paused  => "Space go on  Q quit"
+  :dawn    => "Q quit"
+}
+
+const instructions: List<Text> = [
+  "Four deer are coming for your flowers. Keep them off till dawn.",
+  "",
+  "A, S and D flip the gates that lead the spring to four tubes.",
+  "A full tube tips, spills downhill, and falls back with a clack.",
+  "",
+  "A clack startles a deer that's close by and didn't expect it,",
+  "but deer soon learn any rhythm. So keep the tubes nearly full,",
+  "and trip one when its deer would bolt. The lanes at the bottom",
+  "show when that will be.",
+]
+
+pub fn draw(edit frame: Frame, game: Game) {
+  frame.put(1, 0, "{game.tonight.surviving_plants()} of {night.plants_at_dusk} plants", ink.leaf)
+  draw_moon(edit frame, game.tonight.now)
+  help = keys(game.phase)
+  frame.put(frame.columns - 1 - help.size, 0, help, ink.plain)
+
+  match game.phase {
+    :dusk => draw_card(edit frame, "The Deer Get Used to It", "Press Space to begin")
+    :paused => draw_card(edit frame, "Paused", "Press Space to go on")
+    :playing | :dawn => {}
+  }
+}
+
+// The moon crosses the sky as the night goes by.
+fn draw_moon(edit frame: Frame, now: Size) {
+  put_centered(edit frame, middle_column, 0, "dusk {"·".repeat(sky_columns)} dawn", ink.faint)
+  frame.put(
+    middle_column - sky_columns / 2 + now * (sky_columns - 1) / night.dawn,
+    0,
+    "☾",
+    ink.bright,
+  )
+}
+
+fn draw_card(edit frame: Frame, title: Str, prompt: Str) {
+  (left, top, inner_columns) = (5, 6, 67)
+  bottom = top + instructions.size + 3
+  edge = "─".repeat(inner_columns)
+  frame.put(left, top, "╭{edge}╮", ink.bamboo)
+  for row in top + 1..bottom {
+    frame.put(left, row, "│{" ".repeat(inner_columns)}│", ink.bamboo)
+  }
+
+  frame.put(left, bottom, "╰{edge}╯", ink.bamboo)
+
+  put_centered(edit frame, middle_column, top, " {title} ", ink.bright)
+  for i, line in instructions { frame.put(left + 3, top + 2 + i, line, ink.plain) }
+  put_centered(edit frame, middle_column, bottom, " {prompt} ", ink.bright)
+}
