@@ -3,7 +3,6 @@ import extra/tui { Frame }
 import ./deer { Deer }
 import ./ink { put_centered }
 import ./night { Clack, Impression, Night }
-import ./rhythm
 
 // How a clack looks as it rings out, with each picture lasting `ticks_per_ring`.
 const rings: [Text; 3] = ["CLACK", "( CLACK )", "(( CLACK ))"]
@@ -30,7 +29,7 @@ fn remark(impression: Impression) -> Str {
   match impression.reaction {
     :bolts => "!!!"
     :flinches => "?!"
-    :ignores if impression.missed_by <= rhythm.slack => "knew it"
+    :ignores if impression.was_foreseen() => "knew it"
     :ignores => "meh"
   }
 }

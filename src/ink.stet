@@ -18,6 +18,11 @@ pub const wood = on_night(94)
 pub const moss = on_night(22)
 pub const leaf = on_night(71)
 
+// The sun against the sky at dawn, from the top row down.
+pub const sunrise: [Style; 3] = [sun_on(60), sun_on(132), sun_on(209)]
+
+fn sun_on(sky: u8) -> Style { Style { color: :numbered(222), background: :numbered(sky) } }
+
 pub table blossom(tube: Tube) -> Style {
   :upper_left  => on_night(218)
   :upper_right => on_night(141)

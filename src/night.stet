@@ -4,6 +4,7 @@ import ./bed { Bed }
 import ./deer { Deer, Kind, Reaction }
 import ./fright
 import ./layout { Gate, Tube }
+import ./rhythm
 import ./ticks
 import ./waterworks { Waterworks }
 
@@ -17,6 +18,8 @@ type Arrival { tick: Size, kind: Kind, tube: Tube }
 
 // What one deer made of a clack.
 pub data Impression { missed_by: Size, reaction: Reaction }
+
+pub fn Impression.was_foreseen(self) -> Bool { @missed_by <= rhythm.slack }
 
 // `impressions` is in the herd's order, and leaves out the deer that hadn't come yet.
 pub data Clack { tick: Size, tube: Tube, impressions: List<Impression> }

@@ -2,6 +2,7 @@
 import extra/term_ui as ui
 import extra/tui { Frame }
 import ./draw_clacks
+import ./draw_dawn
 import ./draw_forecast
 import ./draw_garden
 import ./draw_status
@@ -45,10 +46,15 @@ fn respond(edit game: Game) {
 fn picture(game: Game) -> Frame {
   var frame = Frame.new((columns_needed, rows_needed))
   darken(edit frame)
-  draw_water.draw(edit frame, game.tonight.works)
-  draw_garden.draw(edit frame, game.tonight)
-  draw_clacks.draw(edit frame, game.tonight)
-  draw_forecast.draw(edit frame, game.tonight)
+  if game.phase is :dawn {
+    draw_dawn.draw(edit frame, game.tonight)
+  } else {
+    draw_water.draw(edit frame, game.tonight.works)
+    draw_garden.draw(edit frame, game.tonight)
+    draw_clacks.draw(edit frame, game.tonight)
+    draw_forecast.draw(edit frame, game.tonight)
+  }
+
   draw_status.draw(edit frame, game)
   frame
 }

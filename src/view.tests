@@ -1,3 +1,5 @@
+import ./night
+
 // The program on a screen with no terminal.
 type Screen { game: Game, session: ui.Session }
 
@@ -119,4 +121,18 @@ test "the top line counts the plants, and the moon tells the time" {
   left = screen.text().count("Ψ")
   expect screen.text().starts_with(" {left} of 24 plants")
   expect screen.text().contains("dusk ··········☾·········· dawn")
+}
+
+test "after a night of leaving the gates alone, nothing is left and every deer knows the rhythm" {
+  var screen = Screen.new()
+  for _ in 1..night.dawn { screen.game.step() }
+  expect not screen.text().contains("survived")
+  screen.wait(1)
+  report = screen.text()
+  expect report.contains("0 of 24 plants survived") and report.count("Ate 6 plants") == 4
+
+  // The last three clacks were at 2308, 2322 and 2358, so the long interval is due next.
+  for name in ["Fawn", "Buck", "Doe", "Stag"] {
+    expect report.contains("{name}: “2.5, 0.7, 1.8 seconds, and again.”")
+  }
 }
