@@ -27,13 +27,18 @@ table verdict(plants: Size) -> Str {
   else    => "The deer will tell their fawns about this garden."
 }
 
-pub fn draw(edit frame: Frame, tonight: Night) {
+pub fn draw(edit frame: Frame, tonight: Night, best: Size?) {
   draw_sunrise(edit frame)
   plants = tonight.surviving_plants()
-  headline = "{plants} of {night.plants_at_dusk} plants survived the night"
-  put_centered(edit frame, middle_column, 5, headline, ink.bright)
+  put_centered(edit frame, middle_column, 5, headline(plants, best), ink.bright)
   put_centered(edit frame, middle_column, 6, verdict(plants), ink.plain)
   for i in 0..tonight.herd.size { draw_deer(edit frame, tonight, i) }
+}
+
+fn headline(plants: Size, best: Size?) -> Text {
+  count = "{plants} of {night.plants_at_dusk} plants survived the night"
+  earlier = best else return count
+  if plants > earlier { "{count}, your best yet" } else { "{count} (your best is {earlier})" }
 }
 
 fn draw_sunrise(edit frame: Frame) {

@@ -19,3 +19,9 @@ test "a strip spaces its marks by the intervals" {
 test "a strip has room for any interval, even for clacks that came all at once" {
   expect as_strip(:repeating([each(0, 2400)])) == "●{"─".repeat(61)}"
 }
+
+test "the count is set beside the best of the earlier nights, and a tie doesn't beat it" {
+  expect headline(9, none) == "9 of 24 plants survived the night"
+  expect headline(9, 8) == "9 of 24 plants survived the night, your best yet"
+  expect headline(9, 9) == "9 of 24 plants survived the night (your best is 9)"
+}

@@ -11,7 +11,7 @@ table keys(phase: Phase) -> Str {
   :dusk    => "Space begin  Q quit"
   :playing => "Space pause  Q quit"
   :paused  => "Space go on  Q quit"
-  :dawn    => "Q quit"
+  :dawn    => "Enter again  Q quit"
 }
 
 const instructions: List<Text> = [

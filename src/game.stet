@@ -1,13 +1,30 @@
 // A sitting at the game: the night that's being played, and whether it's running.
+import random
 import ./layout { Gate }
 import ./night { Night }
 
 pub type Phase = dusk | playing | paused | dawn
 
-pub type Game { pub readonly phase: Phase = :dusk, pub readonly tonight: Night }
+pub type Game {
+  pub readonly phase: Phase = :dusk,
+  pub readonly tonight: Night,
+  pub readonly best: Size? = none,  // the most plants saved on an earlier night
+  rng: random.Rng,
+}
   claim (@phase is :dawn) == @tonight.is_over()
 
-pub fn Game.new(seed: Int) -> Game { Game { tonight: Night.new(seed) } }
+pub fn Game.new(seed: Int) -> Game { Game { tonight: Night.new(seed), rng: random.new(seed) } }
+
+// Leaves the report at dawn, and plays another night.
+pub fn Game.play_again(edit self) {
+  claim if old @phase is not :dawn { identical(self, old self) }
+
+  if @phase is not :dawn { return }
+  saved = @tonight.surviving_plants()
+  @best = if @best is some(best) { max(best, saved) } else { saved }
+  @tonight = Night.new(@rng.below(Int.max_value()))
+  @phase = :playing
+}
 
 // Begins the night, pauses it or resumes it.
 pub fn Game.toggle(edit self) {
@@ -47,4 +64,21 @@ test "dawn comes after two minutes of play" {
   game.step()
   game.toggle()
   expect game.phase is :dawn
+}
+
+test "the best night is remembered through better and worse ones" {
+  var game = Game.new(1), counts = List<Size>()
+  game.toggle()
+  for ticks_per_flip in [45, 2400, 70, 30] {
+    while game.phase is :playing {
+      game.step()
+      if game.tonight.now % ticks_per_flip == 0 { game.flip(:middle) }
+    }
+
+    counts.push(game.tonight.surviving_plants())
+    game.play_again()
+    expect game.best == counts.max()
+  }
+
+  expect not counts.is_sorted()
 }

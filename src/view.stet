@@ -36,6 +36,9 @@ pub fn show(edit game: Game) {
 
 fn respond(edit game: Game) {
   if ui.is_pressed(:char(' ')) { game.toggle() }
+
+  // This isn't Space, so that a late attempt to pause can't dismiss the report.
+  if ui.is_pressed(:enter) { game.play_again() }
   for gate in Gate.all {
     if is_letter_pressed(gate_key(gate)) { game.flip(gate) }
   }
@@ -47,7 +50,7 @@ fn picture(game: Game) -> Frame {
   var frame = Frame.new((columns_needed, rows_needed))
   darken(edit frame)
   if game.phase is :dawn {
-    draw_dawn.draw(edit frame, game.tonight)
+    draw_dawn.draw(edit frame, game.tonight, game.best)
   } else {
     draw_water.draw(edit frame, game.tonight.works)
     draw_garden.draw(edit frame, game.tonight)

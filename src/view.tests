@@ -136,3 +136,18 @@ test "after a night of leaving the gates alone, nothing is left and every deer k
     expect report.contains("{name}: “2.5, 0.7, 1.8 seconds, and again.”")
   }
 }
+
+test "Enter, and no other key, leaves the report for a new night" {
+  var screen = Screen.new()
+  screen.wait(5)
+  screen.press("\r")
+  expect screen.game.tonight.now == 5
+  for _ in 0..night.dawn { screen.game.step() }
+  screen.press(" asd")
+  screen.wait(5)
+  expect screen.text().contains("survived")
+  screen.press("\r")
+  expect screen.text() == Screen.new().text()
+  screen.wait(28)
+  expect screen.text().contains("50%")
+}
