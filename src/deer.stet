@@ -3,6 +3,7 @@ import ./bed { Bed }
 import ./fright { Percent }
 import ./layout { Point, Tube }
 import ./rhythm { Ear }
+import ./ticks { per_second }
 
 // `memory` is how many intervals it averages when it hears no pattern.
 pub table Kind | title: Str | memory: Size | ticks_per_pace: Size {
@@ -67,6 +68,13 @@ pub fn Deer.hear(edit self, clacking: Tube, now: Size) -> Reaction {
     if (old @ear).is_on_the_beat(period, now) { result is :ignores and @activity == old @activity }
   }
 
+  // No deer is past scaring: anywhere in its bed, five seconds' surprise from its own tube works.
+  claim if clacking == @tube
+      and @paces <= bed.paces_to(bed.plants) + 1
+      and fright.miss((old @ear).prediction(), now) >= 5 * per_second {
+    @activity is :fleeing(_)
+  }
+
   felt = @fright_from(clacking, now)
   reaction = reaction_to(felt)
 
@@ -90,7 +98,12 @@ pub fn Deer.step(edit self, edit its_bed: Bed) {
   claim its_bed == old its_bed
     or (its_bed.bites_left == old its_bed.bites_left - 1
       and old @paces <= (old its_bed).edge()
-      and not (old @activity is :frozen(_) | :fleeing(_)))
+      and not (old @activity is :frozen(_) | :fleeing(_))
+      and @activity is :grazing
+      and @paces == old @paces)
+
+  // It never walks on past a plant.
+  claim if old @paces >= (old its_bed).edge() { @paces >= its_bed.edge() }
 
   match @activity {
     :frozen(ticks) => @activity = if ticks > 1 { :frozen(ticks - 1) } else { :walking(0) }

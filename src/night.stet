@@ -33,6 +33,7 @@ pub type Night {
   arrivals: List<Arrival>,
 }
   claim @now <= dawn
+  claim every visitor in @herd { visitor.paces >= @beds[Int(visitor.tube)].edge() }
 
 // The seed decides which deer goes for which bed, and when.
 pub fn Night.new(seed: Int) -> Night {
@@ -56,6 +57,20 @@ pub fn Night.flip(edit self, gate: Gate) { @works.flip(gate) }
 // Moves on by one tick.
 pub fn Night.step(edit self) {
   claim if old @is_over() { identical(self, old self) } else { @now == old @now + 1 }
+
+  // Nothing grows back, and a bed only loses a bite to a deer that's grazing at its outermost
+  // plant.
+  claim every tube: Tube {
+    @bed_by(tube).bites_left <= (old self).bed_by(tube).bites_left
+  }
+
+  claim every tube: Tube {
+    @bed_by(tube) == (old self).bed_by(tube) or any visitor in @herd {
+      visitor.tube == tube
+        and visitor.activity is :grazing
+        and visitor.paces == (old self).bed_by(tube).edge()
+    }
+  }
 
   if @is_over() { return }
   @now += 1
