@@ -49,5 +49,14 @@ table mirrored(char: Char) -> Char {
   '/'  => '\\'
   '\\' => '/'
   '┛'  => '┗'
+  '╚'  => '╝'
+  '╝'  => '╚'
   else => char
+}
+
+test "a deer's ears or antlers look the same whichever way it faces" {
+  var frame = Frame.new((3, 1))
+  top = crown(each(Kind.all))
+  draw(edit frame, [top], layout.at(0, 1), :right, Style {})
+  expect frame.text().trim() == top.trim()
 }
