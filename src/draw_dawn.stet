@@ -87,16 +87,17 @@ fn in_words(guess: Guess?) -> Text {
 fn as_strip(guess: Guess) -> Text {
   match guess {
     :repeating(pattern) => spaced_marks(pattern, "●")
-    :roughly(interval) => spaced_marks([interval], "?")
+    :roughly(interval) => spaced_marks([interval], "○")
   }
 }
 
 fn spaced_marks(pattern: [Size], mark: Str) -> Text {
-  var cells = List.filled(strip_columns, "─"), tick = 0
-  for i in 0..strip_columns {
-    if tick / ticks_per_column >= strip_columns { break }
+  var cells = List.filled(strip_columns, "─"), tick = 0, marks = 0
+  while tick / ticks_per_column < strip_columns {
     cells[tick / ticks_per_column] = mark
-    tick += pattern[i % pattern.size]
+    if pattern.sum() == 0 { break }  // Clacks that all come at once never move along the line.
+    tick += pattern[marks % pattern.size]
+    marks += 1
   }
 
   cells.join("")

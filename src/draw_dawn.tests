@@ -13,7 +13,8 @@ test "a long pattern is cut short, and still fits beside its deer" {
 
 test "a strip spaces its marks by the intervals" {
   expect as_strip(:repeating([10, 30])).starts_with("●─●─────●─●─────●")
-  expect as_strip(:roughly(20)).starts_with("?───?───?")
+  expect as_strip(:roughly(20)).starts_with("○───○───○")
+  expect as_strip(:roughly(4)) == "○".repeat(62)
 }
 
 test "a strip has room for any interval, even for clacks that came all at once" {
