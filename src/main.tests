@@ -36,3 +36,11 @@ test "it says so if there's no terminal" {
   Terminal.attached = false
   expect main() == 1 and Log.lines.any(line => line.contains("can't use the terminal"))
 }
+
+test "a whole night is played on the terminal, and dawn comes two minutes after Space" {
+  run_as_written()
+  (quits_after, sees_dawn) = each((120.5s, false), (121.5s, true))
+  Stdin.after(1s, " ")
+  Stdin.after(quits_after, "q")
+  expect main() == 0 and Stdout.out.contains("The deer got used to it.") == sees_dawn
+}

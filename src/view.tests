@@ -1,3 +1,5 @@
+import random
+import ./layout { Channel, Tube }
 import ./night
 
 // The program on a screen with no terminal.
@@ -150,4 +152,33 @@ test "Enter, and no other key, leaves the report for a new night" {
   expect screen.text() == Screen.new().text()
   screen.wait(28)
   expect screen.text().contains("50%")
+}
+
+test "whatever keys are pressed, the plants that are drawn are those that dawn counts" {
+  var screen = Screen.new(), rng = random.new(each(0..6))
+  while screen.game.phase is :playing {
+    screen.press(["a", "s", "d", "x", "\r", "  "][rng.below(6)])
+    ticks_left = night.dawn - screen.game.tonight.now
+    for _ in 0..rng.below(min(40, ticks_left)) { screen.game.step() }
+    standing = screen.text().count("Ψ")
+    expect standing == screen.game.tonight.surviving_plants()
+    expect screen.text().starts_with(" {standing} of 24 plants")
+    screen.wait(1)
+  }
+
+  expect screen.text().contains(" {screen.game.tonight.surviving_plants()} of 24 plants survived")
+}
+
+test "each tube's spill is seen in every cell of the channel beneath it" {
+  tube = each(Tube.all)
+  var screen = Screen.new()
+  if tube.side is :right { screen.press("s") }
+  while not screen.game.tonight.works.bamboo(tube).is_tipped() { screen.game.step() }
+
+  channel =
+    Channel.all.first_where(channel => channel.source == :tube(tube)) else panic("no channel")
+  for cell in channel.route()[1..=channel.length()] {
+    expect screen.text().lines()[cell.row].char_list()[cell.column] == '█'
+    screen.game.step()
+  }
 }
