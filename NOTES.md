@@ -11,3 +11,15 @@
 4. Any regular rhythm soon stops working.
 5. I only lose a plant to a deer that's standing at it, and dawn counts the plants that are left.
 6. Keeping tubes nearly full and choosing my moment saves more plants than doing nothing, or than flipping gates blindly.
+
+## Other rules
+- The four deer come in the first 32 seconds, one to each bed. Which goes where, and when, is drawn afresh each night.
+- A deer hears every clack from the time that it comes, even while it's away, and doesn't tell the tubes apart when it learns intervals.
+- With no pattern to go on, a deer expects the average of the last few intervals: one for the fawn, two for the buck, four for the doe and eight for the stag. Deer with shorter memories walk faster.
+- The spring fills the upper tubes in 2 and 2.5 seconds, and the lower ones in 5 and 5.5. A clack comes half a second after its tip.
+- A deer that flinches stands still for up to two seconds. One that bolts runs further the more frightened it is, and then walks back.
+- A plant takes eight seconds to eat, and survives if any of it is left. A deer that has eaten its whole bed lies down, and goes for no other.
+- The night runs until dawn even if no plants are left. It waits while the window is too small.
+- The gates can't be flipped in a pause.
+- Dawn lists the first six intervals of a longer pattern, beginning with the one that's due next.
+- Each night has new deer that remember nothing. The best count is kept until the player quits, and nothing is saved.
