@@ -52,7 +52,8 @@ pub fn Deer.nose(self) -> Point { @tube.path(@paces) }
 
 // The fright that it would get if this tube clacked at this tick.
 pub fn Deer.fright_from(self, clacking: Tube, now: Size) -> Percent {
-  claim if @ear.prediction() is some(predicted) and (now - predicted).abs() <= rhythm.slack {
+  // A clack within 0.3 seconds of its prediction is no fright at all.
+  claim if @ear.prediction() is some(predicted) and (now - predicted).abs() <= 3 * per_second / 10 {
     result == 0
   }
 

@@ -56,6 +56,7 @@ fn best_period(intervals: [Size]) -> Size? {
       most_echoes == 0
     }
 
+    // No pattern that's been tried so far goes back further than the best one.
     invariant every tried in 1..period {
       if echoes(intervals, tried) >= tried { most_echoes >= echoes(intervals, tried) }
     }
