@@ -14,6 +14,14 @@ test "a tube has one channel for its spill, which begins straight under its mout
   expect channels[0].route()[1] == at(tube.mouth.column, tube.mouth.row + 2)
 }
 
+test "each side of a gate has one channel, which sets off toward that side" {
+  (gate, side) = (each(Gate.all), each(Side.all))
+  channels = Channel.all.filter(channel => channel.source == :gate(gate, side))
+  expect channels.size == 1
+  across = if side is :left { -1 } else { 1 }
+  expect channels[0].route()[1] == at(gate.place.column + across, gate.place.row)
+}
+
 test "channels only meet if they lead to the same place" {
   (first, second) = (each(Channel.all), each(Channel.all))
   cells = first.route()[1..=first.length()]

@@ -34,11 +34,32 @@ fn Screen.wait(edit self, count: Size) {
   }
 }
 
+fn Screen.char_at(edit self, column: Int, row: Int) -> Char {
+  @text().lines()[row].char_list()[column]
+}
+
 test "each gate's key turns its arrow, in either case" {
   var screen = Screen.new()
   expect ["◂A", "◂S", "D▸"].all(gate => screen.text().contains(gate))
   screen.press(each("asd", "ASD"))
   expect ["A▸", "S▸", "◂D"].all(gate => screen.text().contains(gate))
+}
+
+test "the stream is seen leaving each gate on the side that its arrow points to" {
+  var screen = Screen.new()
+  screen.press(each("", "a") + each("", "s") + each("", "d"))
+  screen.wait(20)
+  for gate in Gate.all {
+    (column, row) = (gate.place.column, gate.place.row)
+    is_fed = "┓┏┃".contains("{screen.char_at(column, row - 1)}")
+    for (across, arrow) in [(-1, '◂'), (1, '▸')] {
+      is_open = screen.char_at(column + across, row) == arrow
+      is_wet = "┓┏━".contains("{screen.char_at(column + 2 * across, row)}")
+      expect is_wet == (is_fed and is_open)
+    }
+  }
+
+  expect screen.text().lines()[4].count("┓") + screen.text().lines()[4].count("┏") == 1
 }
 
 test "a tube shows how full it is, and its spill is seen going down the channel beneath" {
@@ -47,7 +68,7 @@ test "a tube shows how full it is, and its spill is seen going down the channel 
   expect screen.text().contains("50%")
   screen.wait(20)
   for row in 9..=12 {
-    expect screen.text().lines()[row].char_list()[33] == '█'
+    expect screen.char_at(33, row) == '█'
     screen.wait(1)
   }
 
@@ -178,7 +199,7 @@ test "each tube's spill is seen in every cell of the channel beneath it" {
   channel =
     Channel.all.first_where(channel => channel.source == :tube(tube)) else panic("no channel")
   for cell in channel.route()[1..=channel.length()] {
-    expect screen.text().lines()[cell.row].char_list()[cell.column] == '█'
+    expect screen.char_at(cell.column, cell.row) == '█'
     screen.game.step()
   }
 }

@@ -33,6 +33,10 @@ spec fn Waterworks.all_water(self) -> Int {
 }
 
 pub fn Waterworks.flip(edit self, gate: Gate) {
+  claim every other: Gate {
+    (@open_side(other) != (old self).open_side(other)) == (other == gate)
+  }
+
   claim @tubes == old @tubes and @channels == old @channels and @pond == old @pond
 
   @gates[Int(gate)] = @open_side(gate).opposite()
@@ -46,7 +50,14 @@ fn Waterworks.arriving(self, outlet: Outlet) -> Size {
   })
 }
 
-spec fn Waterworks.offered(self, tube: Tube) -> Int { @bamboo(tube).water + @arriving(:tube(tube)) }
+spec fn Waterworks.at_end_of(self, channel: Channel) -> Int { @cells(channel).last() else 0 }
+
+// What `arriving` should give. The claims have their own version, so that a slip there breaks them.
+spec fn Waterworks.reaching(self, outlet: Outlet) -> Int {
+  Channel.all.sum(channel => if channel.outlet == outlet { @at_end_of(channel) } else { 0 })
+}
+
+spec fn Waterworks.offered(self, tube: Tube) -> Int { @bamboo(tube).water + @reaching(:tube(tube)) }
 
 // Moves a channel's water down by one cell, which pushes the last cell's water out.
 fn flow(edit cells: Cells, entering: Size) {
@@ -61,6 +72,17 @@ fn flow(edit cells: Cells, entering: Size) {
 pub fn Waterworks.step(edit self) -> List<Tube> {
   // The spring's one drop is all that's added, and nothing is lost.
   claim @all_water() == old @all_water() + 1
+
+  // Water that reaches a gate leaves by its open side, and none by the other.
+  claim every channel: Channel {
+    if channel.source is :gate(gate, side) {
+      @cells(channel)[0]
+        == if side == (old self).open_side(gate) { (old self).reaching(:gate(gate)) } else { 0 }
+    }
+  }
+
+  // Only the player moves a gate.
+  claim @gates == old @gates
 
   // Whatever a tube held or was given, and doesn't hold now, is at the top of its channel.
   claim every channel: Channel {
