@@ -15,6 +15,7 @@
 ## Other rules
 - The four deer come in the first 32 seconds, one to each bed. Which goes where, and when, is drawn afresh each night.
 - A deer hears every clack from the time that it comes, even while it's away, and doesn't tell the tubes apart when it learns intervals.
+- Two tubes that clack at the same moment are two clacks with no time between, heard upper before lower and left before right. So a deer that expected one can be startled by the second.
 - With no pattern to go on, a deer expects the average of the last few intervals: one for the fawn, two for the buck, four for the doe and eight for the stag. Deer with shorter memories walk faster.
 - The spring fills the upper tubes in 2 and 2.5 seconds, and the lower ones in 5 and 5.5. A clack comes half a second after its tip.
 - A deer that flinches stands still for up to two seconds. One that bolts runs further the more frightened it is, and then walks back.

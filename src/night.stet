@@ -33,7 +33,17 @@ pub type Night {
   arrivals: List<Arrival>,
 }
   claim @now <= dawn
+  // The spring has given a drop for each tick, and every one of them is still somewhere.
+  claim @works.all_water() == @now
   claim every visitor in @herd { visitor.paces >= @beds[Int(visitor.tube)].edge() }
+  // Each deer has heard every clack since it came, and no others.
+  claim every clack in @clacks { clack.impressions.size <= @herd.size }
+  claim every i, visitor in @herd { visitor.ear.heard == ticks_heard_by(i, @clacks) }
+
+// The times of the clacks that sounded once the deer at this place in the herd had come.
+spec fn ticks_heard_by(index: Int, clacks: [Clack]) -> [Size] {
+  clacks.filter(clack => index < clack.impressions.size).map(clack => clack.tick)
+}
 
 // The seed decides which deer goes for which bed, and when.
 pub fn Night.new(seed: Int) -> Night {
@@ -57,6 +67,18 @@ pub fn Night.flip(edit self, gate: Gate) { @works.flip(gate) }
 // Moves on by one tick.
 pub fn Night.step(edit self) {
   claim if old @is_over() { identical(self, old self) } else { @now == old @now + 1 }
+
+  // The log keeps the earlier clacks, and gains one for each tube whose swing ends in this tick.
+  claim (old @clacks).is_prefix_of(@clacks)
+  claim every tube: Tube {
+    old @is_over()
+      or @clacks[old @clacks.size..].count(clack => clack.tube == tube)
+        == if (old @works).bamboo(tube).ticks_to_clack == 1 { 1 } else { 0 }
+  }
+
+  claim every clack in @clacks[old @clacks.size..] {
+    clack.tick == @now and clack.impressions.size == @herd.size
+  }
 
   // Nothing grows back, and a bed only loses a bite to a deer that's grazing at its outermost
   // plant.
@@ -84,6 +106,14 @@ pub fn Night.step(edit self) {
 }
 
 fn sound(edit herd: List<Deer>, tube: Tube, now: Size) -> Clack {
+  claim result.tick == now and result.tube == tube
+  claim herd.size == old herd.size and result.impressions.size == herd.size
+  claim every i, visitor in herd {
+    visitor.ear.heard == (old herd)[i].ear.heard + [now]
+      and visitor.tube == (old herd)[i].tube
+      and visitor.paces == (old herd)[i].paces
+  }
+
   var impressions = List<Impression>()
   for edit visitor in herd {
     missed_by = fright.miss(visitor.ear.prediction(), now)

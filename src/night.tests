@@ -101,6 +101,20 @@ test "each deer has learned the intervals between all the clacks since it came" 
   }
 }
 
+test "two tubes that tip together make two clacks, and a deer hears them both" {
+  var night = Night.new(each(0..5))
+  for (tick, gate) in [(20, Gate.right), (80, :middle), (190, :middle)] {
+    while night.now < tick { night.step() }
+    night.flip(gate)
+  }
+
+  while night.now < 218 { night.step() }
+  both = night.clacks.last_items(2)
+  expect both.map(clack => (clack.tick, clack.tube)) == [(218, :upper_left), (218, :lower_right)]
+  expect both.all(clack => clack.impressions.size == night.herd.size)
+  expect night.herd[0].ear.last_clack == 218 and night.herd[0].ear.intervals.last() == 0
+}
+
 test "priming the tubes and choosing the moment saves over three quarters of the plants" {
   expect saved_in_ten_nights(:cunning) > 180
 }

@@ -97,11 +97,16 @@ pub type Ear {
   pub readonly memory: Size,
   pub readonly last_clack: Size? = none,
   pub readonly intervals: List<Size> = [],
+  pub readonly heard: ProofOnly<List<Size>> = proof_only([]),  // the tick of each clack
 } where memory >= 1
+  claim @last_clack == @heard.last()
+  claim @intervals.size == max(@heard.size - 1, 0)
+  claim every i, interval in @intervals { interval == @heard[i + 1] - @heard[i] }
 
 pub fn Ear.new(memory: Size) -> Ear { Ear { memory } }
 
 pub fn Ear.hear(edit self, now: Size) {
+  claim @heard == old @heard + [now]
   claim @last_clack == now
   claim if old @last_clack is some(last) {
     @intervals == old @intervals + [now - last]
@@ -111,6 +116,7 @@ pub fn Ear.hear(edit self, now: Size) {
 
   if @last_clack is some(last) { @intervals.push(now - last) }
   @last_clack = now
+  @heard = proof_only(@heard + [now])
 }
 
 pub fn Ear.best_guess(self) -> Guess? { guess(@intervals, @memory) }

@@ -15,6 +15,8 @@ pub type Waterworks {
   claim every tube: Tube { @tubes[Int(tube)].capacity == tube.capacity }
 
 pub fn Waterworks.new() -> Waterworks {
+  claim result.all_water() == 0
+
   Waterworks {
     gates: [:left, :left, :right],
     tubes: Tube.all.map(tube => Bamboo.new(tube.capacity)),
@@ -28,7 +30,7 @@ pub fn Waterworks.open_side(self, gate: Gate) -> Side { @gates[Int(gate)] }
 pub fn Waterworks.bamboo(self, tube: Tube) -> Bamboo { @tubes[Int(tube)] }
 pub fn Waterworks.cells(self, channel: Channel) -> [Size] { @channels[Int(channel)] }
 
-spec fn Waterworks.all_water(self) -> Int {
+pub spec fn Waterworks.all_water(self) -> Int {
   @tubes.sum(tube => tube.water) + @channels.sum(cells => cells.sum()) + @pond
 }
 
@@ -100,6 +102,18 @@ pub fn Waterworks.step(edit self) -> List<Tube> {
     if not (old self).bamboo(tube).is_tipped() {
       @bamboo(tube).is_tipped() == ((old self).offered(tube) >= tube.capacity)
     }
+  }
+
+  // A tip begins a full swing, which nothing delays, and the tube clacks once at the end of it.
+  claim every tube: Tube {
+    @bamboo(tube).ticks_to_clack
+      == if (old self).bamboo(tube).is_tipped() {
+        (old self).bamboo(tube).ticks_to_clack - 1
+      } else if @bamboo(tube).is_tipped() {
+        bamboo.swing_ticks
+      } else {
+        0
+      }
   }
 
   claim every tube: Tube {
