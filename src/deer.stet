@@ -50,6 +50,16 @@ pub fn Deer.new(kind: Kind, tube: Tube) -> Deer { Deer { kind, tube, ear: Ear.ne
 
 pub fn Deer.nose(self) -> Point { @tube.path(@paces) }
 
+pub spec fn Deer.is_startled(self) -> Bool { @activity is :frozen(_) | :fleeing(_) }
+
+// The square of the distance on the screen from its nose to a tube's stone, where a row is as far
+// as two columns.
+spec fn Deer.squared_distance_to(self, tube: Tube) -> Int {
+  across = @nose().column - tube.stone().column
+  down = @nose().row - tube.stone().row
+  across * across + 4 * down * down
+}
+
 // The fright that it would get if this tube clacked at this tick.
 pub fn Deer.fright_from(self, clacking: Tube, now: Size) -> Percent {
   // A clack within 0.3 seconds of its prediction is no fright at all.
@@ -57,12 +67,58 @@ pub fn Deer.fright_from(self, clacking: Tube, now: Size) -> Percent {
     result == 0
   }
 
+  // Nor does any clack disturb it from across the garden.
+  claim if @squared_distance_to(clacking) > 42 * 42 { reaction_to(result) is :ignores }
+
   fright.of(fright.distance_squared(@nose(), clacking.stone()), fright.miss(@ear.prediction(), now))
+}
+
+// One clack, as it strikes one deer.
+pub data Encounter { listener: Deer, clacking: Tube, now: Size }
+
+// A clack that's at least as near, and at least as far from the predicted time, frightens a deer at
+// least as much. Nothing else counts, since the two deer may differ in any other way.
+pub proof fn nearer_and_less_expected_is_no_less_frightening(worse: Encounter, milder: Encounter) {
+  require worse.listener.squared_distance_to(worse.clacking)
+    <= milder.listener.squared_distance_to(milder.clacking)
+  require if worse.listener.ear.prediction() is some(predicted) {
+    milder.listener.ear.prediction() is some(other)
+      and (worse.now - predicted).abs() >= (milder.now - other).abs()
+  }
+
+  spec more = worse.listener.fright_from(worse.clacking, worse.now)
+  spec less = milder.listener.fright_from(milder.clacking, milder.now)
+  claim more >= less
+  claim if reaction_to(less) is :bolts { reaction_to(more) is :bolts }
+  claim if reaction_to(more) is :ignores { reaction_to(less) is :ignores }
+
+  near = fright.distance_squared(worse.listener.nose(), worse.clacking.stone())
+  far = fright.distance_squared(milder.listener.nose(), milder.clacking.stone())
+  wide = fright.miss(worse.listener.ear.prediction(), worse.now)
+  narrow = fright.miss(milder.listener.ear.prediction(), milder.now)
+  fright.nearer_is_no_less_frightening(near, far, wide)
+  if narrow <= wide { fright.wider_miss_is_no_less_frightening(far, narrow, wide) }
 }
 
 // Reacts to a clack, and only then learns from it.
 pub fn Deer.hear(edit self, clacking: Tube, now: Size) -> Reaction {
   claim result == reaction_to((old self).fright_from(clacking, now))
+
+  // It does as that reaction says, for longer the more frightened it is, and never for less long
+  // than an earlier clack made it.
+  spec fright_felt = (old self).fright_from(clacking, now)
+  claim match result {
+    :ignores => @activity == old @activity
+    :flinches => if old @activity is :fleeing(_) {
+      @activity == old @activity
+    } else {
+      @activity is :frozen(ticks) and ticks >= fright_felt
+    }
+    :bolts => @activity is :fleeing(paces) and paces >= fright_felt
+  }
+
+  claim if old @activity is :fleeing(before) { @activity is :fleeing(after) and after >= before }
+  claim if old @activity is :frozen(before) and @activity is :frozen(after) { after >= before }
 
   // The next clack of a regular rhythm makes no difference to what it's doing.
   claim every period: Int {
@@ -72,7 +128,8 @@ pub fn Deer.hear(edit self, clacking: Tube, now: Size) -> Reaction {
   // No deer is past scaring: anywhere in its bed, five seconds' surprise from its own tube works.
   claim if clacking == @tube
       and @paces <= bed.paces_to(bed.plants) + 1
-      and fright.miss((old @ear).prediction(), now) >= 5 * per_second {
+      and not ((old @ear).prediction() is some(predicted)
+        and (now - predicted).abs() < 5 * per_second) {
     @activity is :fleeing(_)
   }
 
@@ -99,7 +156,7 @@ pub fn Deer.step(edit self, edit its_bed: Bed) {
   claim its_bed == old its_bed
     or (its_bed.bites_left == old its_bed.bites_left - 1
       and old @paces <= (old its_bed).edge()
-      and not (old @activity is :frozen(_) | :fleeing(_))
+      and not old @is_startled()
       and @activity is :grazing
       and @paces == old @paces)
 

@@ -80,6 +80,13 @@ pub fn Night.step(edit self) {
     clack.tick == @now and clack.impressions.size == @herd.size
   }
 
+  // A deer that a clack startles doesn't get the bite that it was about to take.
+  claim every clack in @clacks[old @clacks.size..] {
+    every i, impression in clack.impressions {
+      impression.reaction is :ignores or @herd[i].activity is not :grazing
+    }
+  }
+
   // Nothing grows back, and a bed only loses a bite to a deer that's grazing at its outermost
   // plant.
   claim every tube: Tube {
@@ -101,8 +108,24 @@ pub fn Night.step(edit self) {
   }
 
   // Clacks come before bites, so that one in the nick of time still saves a plant.
-  for tube in @works.step() { @clacks.push(sound(edit @herd, tube, @now)) }
-  for edit visitor in @herd { visitor.step(edit @beds[Int(visitor.tube)]) }
+  clacked = @works.step()
+  for done, tube in clacked {
+    invariant @clacks[old @clacks.size..].map(clack => clack.tube) == clacked[..done]
+
+    @clacks.push(sound(edit @herd, tube, @now))
+  }
+
+  for done, edit visitor in @herd {
+    invariant every tube: Tube {
+      @beds[Int(tube)] == (old @beds)[Int(tube)] or any i in 0..done {
+        @herd[i].tube == tube
+          and @herd[i].activity is :grazing
+          and @herd[i].paces == (old @beds)[Int(tube)].edge()
+      }
+    }
+
+    visitor.step(edit @beds[Int(visitor.tube)])
+  }
 }
 
 fn sound(edit herd: List<Deer>, tube: Tube, now: Size) -> Clack {
@@ -112,6 +135,17 @@ fn sound(edit herd: List<Deer>, tube: Tube, now: Size) -> Clack {
     visitor.ear.heard == (old herd)[i].ear.heard + [now]
       and visitor.tube == (old herd)[i].tube
       and visitor.paces == (old herd)[i].paces
+  }
+
+  // Each deer reacts from where it stands, to this tube, by what it had predicted.
+  claim every i, impression in result.impressions {
+    impression.reaction == deer.reaction_to((old herd)[i].fright_from(tube, now))
+  }
+
+  claim every i, visitor in herd {
+    if result.impressions[i].reaction is not :ignores or (old herd)[i].is_startled() {
+      visitor.is_startled()
+    }
   }
 
   var impressions = List<Impression>()

@@ -95,6 +95,20 @@ test "deer face the beds from both sides, and the plants that are drawn are thos
   expect screen.text().contains("││   Ψ") and screen.text().contains("Ψ   ││")
 }
 
+test "a deer's nose and its tube's stone are drawn where fright is measured between them" {
+  index = each(0..4)
+  var screen = Screen.new()
+  while screen.game.tonight.herd.get(index)?.activity != :grazing { screen.game.step() }
+  visitor = screen.game.tonight.herd[index]
+  (nose, stone) = (visitor.nose(), visitor.tube.stone())
+  expect screen.char_at(stone.column, stone.row) == '●'
+  expect nose.row == stone.row and (nose.column - stone.column).abs() == visitor.paces
+
+  // Its muzzle is over that spot, and the next column toward the stone has the plant.
+  expect screen.char_at(nose.column, nose.row - 2) is '▄' | '█'
+  expect screen.char_at(nose.column + (stone.column - nose.column).sign(), nose.row - 1) == 'Ψ'
+}
+
 test "a clack shows under its own stone from the moment that it sounds, and then fades" {
   var screen = Screen.new()
   screen.wait(57)
