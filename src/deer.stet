@@ -2,7 +2,7 @@
 import ./bed { Bed }
 import ./fright { Percent }
 import ./layout { Point, Tube }
-import ./rhythm { Ear }
+import ./rhythm { Beat, Ear }
 import ./ticks { per_second }
 
 // `memory` is how many intervals it averages when it hears no pattern.
@@ -120,9 +120,19 @@ pub fn Deer.hear(edit self, clacking: Tube, now: Size) -> Reaction {
   claim if old @activity is :fleeing(before) { @activity is :fleeing(after) and after >= before }
   claim if old @activity is :frozen(before) and @activity is :frozen(after) { after >= before }
 
-  // The next clack of a regular rhythm makes no difference to what it's doing.
-  claim every period: Int {
-    if (old @ear).is_on_the_beat(period, now) { result is :ignores and @activity == old @activity }
+  // Whatever it heard before, two rounds of a rhythm are enough, unless they end a longer pattern.
+  // Then a clack that keeps time to 0.2 seconds is ignored, and one within 0.3 can't make it bolt.
+  claim every beat: Beat {
+    if (old @ear).is_on_the_beat(beat, now) and not beat.is_in_longer_pattern(old @ear.intervals) {
+      result is :ignores or (result is :flinches and beat.waver > 2 * per_second / 10)
+    }
+  }
+
+  // No history keeps a rhythm working for good.
+  claim every beat: Beat {
+    if (old @ear).is_on_the_beat(beat, now) and beat.has_outlasted_the_rest(old @ear.intervals) {
+      result is :ignores or (result is :flinches and beat.waver > 2 * per_second / 10)
+    }
   }
 
   // No deer is past scaring: anywhere in its bed, five seconds' surprise from its own tube works.

@@ -68,6 +68,24 @@ test "if the gates are left alone, the deer get used to it and eat everything" {
   }
 }
 
+test "if I flip for a while and then let go, no clack disturbs a deer 25 seconds later" {
+  seed = each(0..60)
+  var night = Night.new(seed), rng = random.new(seed)
+  (lets_go, spell) = (rng.between(640, 1400), rng.between(5, 80))
+  while not night.is_over() {
+    // Half of these players flip at random, and half have a rhythm of their own to unlearn.
+    turn = if seed % 2 == 0 { rng.below(3 * spell) } else { night.now % (3 * spell) }
+    if night.now < lets_go and turn % spell == 0 { night.flip(Gate.all[turn / spell]) }
+    night.step()
+  }
+
+  late = night.clacks.filter(clack => clack.tick > lets_go + 25 * ticks.per_second)
+  expect late.size >= 4
+  for clack in late {
+    expect clack.impressions == List.filled(4, Impression { missed_by: 0, reaction: :ignores })
+  }
+}
+
 test "a bed only loses a bite when its own deer is grazing at its edge" (
   seed: Int,
   moves: List<(Gate, u8)>,

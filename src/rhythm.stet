@@ -41,7 +41,10 @@ fn echoes(intervals: [Size], period: Size) -> Size {
 // The length of a pattern that has just been heard twice over. Of several, it's the one that goes
 // back furthest, and then the shortest.
 fn best_period(intervals: [Size]) -> Size? {
-  claim if result is some(chosen) { 1 <= chosen <= intervals.size / 2 }
+  claim if result is some(chosen) {
+    1 <= chosen <= intervals.size / 2 and echoes(intervals, chosen) >= chosen
+  }
+
   claim every period in 1..intervals.size / 2 + 1 {
     if echoes(intervals, period) >= period {
       result is some(chosen) and echoes(intervals, chosen) >= echoes(intervals, period)
@@ -68,22 +71,87 @@ fn best_period(intervals: [Size]) -> Size? {
   best
 }
 
-// These intervals are one pattern of that length, repeated at least twice.
-pub spec fn is_regular(intervals: [Size], period: Int) -> Bool {
-  1 <= period <= intervals.size / 2
-    and every i in period..intervals.size { intervals[i] == intervals[i - period] }
+// The last `length` intervals sound like the `length` before them.
+spec fn ends_twice_over(intervals: [Size], length: Int) -> Bool {
+  1 <= length <= intervals.size / 2 and every i in intervals.size - length..intervals.size {
+    (intervals[i] - intervals[i - length]).abs() <= slack
+  }
+}
+
+// A rhythm that began after `start` other intervals, and has `period` intervals in each round. Each
+// is within `waver` ticks of the one a round earlier.
+pub spec data Beat { start: Int, period: Int, waver: Int }
+
+// It has gone on for at least two rounds, and up to the latest interval.
+spec fn Beat.runs_through(self, intervals: [Size]) -> Bool {
+  @start >= 0
+    and @period >= 1
+    and 0 <= @waver <= slack
+    and @start + 2 * @period <= intervals.size
+    and every i in @start + @period..intervals.size {
+      (intervals[i] - intervals[i - @period]).abs() <= @waver
+    }
+}
+
+// It's only the end of a longer pattern, which has just been heard twice over too. A listener can't
+// expect both to go on, and may be surprised when they part.
+pub spec fn Beat.is_in_longer_pattern(self, intervals: [Size]) -> Bool {
+  any length in intervals.size - @start - @period + 1..intervals.size / 2 + 1 {
+    ends_twice_over(intervals, length)
+  }
+}
+
+// It has had two rounds, and besides those as many intervals as came before it.
+pub spec fn Beat.has_outlasted_the_rest(self, intervals: [Size]) -> Bool {
+  intervals.size - @start >= 2 * @period + @start
+}
+
+// The pattern that's chosen goes back at least as far as the beat. If a round of each fits in the
+// beat, then the two intervals that they put next both sound like the one a round of each ago.
+proof fn chosen_pattern_keeps_the_beat(intervals: [Size], beat: Beat) {
+  require beat.runs_through(intervals) and not beat.is_in_longer_pattern(intervals)
+
+  spec size = intervals.size
+  claim best_period(intervals) is some(chosen)
+    and (intervals[size - chosen] - intervals[size - beat.period]).abs() <= slack + beat.waver
+
+  prove echoes(intervals, beat.period) >= size - beat.start - beat.period
+  chosen = best_period(intervals) else return
+  prove echoes(intervals, chosen) >= beat.period
+  prove ends_twice_over(intervals, chosen)
+  prove chosen + beat.period <= size - beat.start
+  spec both_ago = intervals[size - chosen - beat.period]
+  prove (intervals[size - beat.period] - both_ago).abs() <= slack
+  prove (intervals[size - chosen] - both_ago).abs() <= beat.waver
 }
 
 // With no pattern to go on, the guess is the average of the last `memory` intervals.
 pub fn guess(intervals: [Size], memory: Size) -> Guess? {
   require memory >= 1
 
-  // Any regular rhythm is learned, however long its pattern.
-  claim every period: Int {
-    if is_regular(intervals, period) {
+  // Any regular rhythm is learned, however long its pattern and whatever came before it.
+  claim every beat: Beat {
+    if beat.runs_through(intervals) and not beat.is_in_longer_pattern(intervals) {
       result is some(guessed)
-        and (guessed.next_interval() - intervals[intervals.size - period]).abs() <= slack
+        and (guessed.next_interval() - intervals[intervals.size - beat.period]).abs()
+          <= slack + beat.waver
     }
+  }
+
+  // A pattern that it names is one that it has just heard twice over.
+  claim if result is some(:repeating(pattern)) {
+    ends_twice_over(intervals, pattern.size)
+      and pattern == intervals[intervals.size - pattern.size..]
+  }
+
+  prove every beat: Beat {
+    if beat.runs_through(intervals) and not beat.is_in_longer_pattern(intervals) {
+      best_period(intervals) is some(chosen)
+        and (intervals[intervals.size - chosen] - intervals[intervals.size - beat.period]).abs()
+          <= slack + beat.waver
+    }
+  } by {
+    chosen_pattern_keeps_the_beat(intervals, beat)
   }
 
   if intervals.is_empty() { return none }
@@ -124,9 +192,9 @@ pub fn Ear.best_guess(self) -> Guess? { guess(@intervals, @memory) }
 // The tick at which the next clack is expected.
 pub fn Ear.prediction(self) -> Size? { (try @last_clack) + (try @best_guess()).next_interval() }
 
-// All that's been heard is a regular rhythm with this period, and its next clack is due now.
-pub spec fn Ear.is_on_the_beat(self, period: Int, now: Int) -> Bool {
-  is_regular(@intervals, period)
+// This rhythm has been heard for two rounds or more, and its next clack is due now.
+pub spec fn Ear.is_on_the_beat(self, beat: Beat, now: Int) -> Bool {
+  beat.runs_through(@intervals)
     and @last_clack is some(last)
-    and now == last + @intervals[@intervals.size - period]
+    and (now - last - @intervals[@intervals.size - beat.period]).abs() <= beat.waver
 }

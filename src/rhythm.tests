@@ -52,3 +52,9 @@ test "a rhythm that follows an irregular spell is learned within four rounds" {
     }
   }
 }
+
+test "a steady run that twice ended in a pause is expected to again, until it goes on" {
+  twice: List<Size> = [90, 20, 20, 20, 90, 20, 20, 20]
+  expect guess(twice, 1)?.next_interval() == 90
+  expect guess(twice + [20], 1) == :repeating([20])
+}
