@@ -36,5 +36,5 @@ The line is now, `●` is a clack that it heard, and `◆` is when it expects th
 - That gates and channels lead where they're drawn, and that each tube's channel is the one beneath it.
 - How the distance and the miss are measured, and that every deer hears every clack.
 - That deer also learn a rhythm that wavers, or that follows an irregular spell.
-- That timing pays. A simulated player who picks each moment saves over three quarters of the plants, one who flips blindly saves under half, and one who does nothing saves none.
+- That timing pays, on average and for the simulated players that were tried. One who picks each moment saves over 18 of the 24 plants, and one who does nothing saves none. Flipping at random saves under 12, but drumming a few keys in turn without looking can save more: about 12 for S, D, A with 2.5 seconds between keys, and nearly 16 for the best that slow/drummers.stet finds among patterns of up to four keys. Another blind player might do better, and so might any of them on a single night.
 - The keys and all that's on the screen, including the count and the guesses at dawn.

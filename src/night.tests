@@ -13,7 +13,14 @@ fn Night.aim_at(edit self, tube: Tube) {
   )
 }
 
-type Player = idle(Tube) | in_turn(ticks: Size) | blind(ticks: Size) | cunning
+type Player =
+  | idle(Tube)
+  | in_turn(ticks: Size)
+  | blind(ticks: Size)
+  | drumming(keys: Text, ticks: Size)  // presses these keys in turn, over and over
+  | cunning
+
+fn gate_for(key: u8) -> Gate { Gate.all["ASD".find(key) else panic("not a gate's key")] }
 
 // Trips the tube that would put the nearest deer to flight, or else tops up the emptiest.
 fn cunning_choice(night: Night) -> Tube {
@@ -39,6 +46,9 @@ fn play(seed: Int, player: Player) -> Night {
       :idle(tube) => night.aim_at(tube)
       :in_turn(spell) => night.aim_at(Tube.all[night.now / spell % 4])
       :blind(spell) => if rng.below(spell) == 0 { night.flip(Gate.all[rng.below(3)]) }
+      :drumming(keys, spell) => if night.now > 0 and night.now % spell == 0 {
+        night.flip(gate_for(keys[(night.now / spell - 1) % keys.size]))
+      }
       :cunning => if night.now % 10 == 0 { night.aim_at(cunning_choice(night)) }
     }
 
@@ -48,8 +58,8 @@ fn play(seed: Int, player: Player) -> Night {
   night
 }
 
-fn saved_in_ten_nights(player: Player) -> Int {
-  List.filled_by(10, seed => play(seed, player).surviving_plants()).sum()
+fn saved_in(nights: Size, player: Player) -> Int {
+  List.filled_by(nights, seed => play(seed, player).surviving_plants()).sum()
 }
 
 test "four different deer come in the first 32 seconds, one to each bed" (seed: Int) {
@@ -134,11 +144,21 @@ test "two tubes that tip together make two clacks, and a deer hears them both" {
 }
 
 test "priming the tubes and choosing the moment saves over three quarters of the plants" {
-  expect saved_in_ten_nights(:cunning) > 180
+  set_time_limit(120s)
+  expect saved_in(10, :cunning) > 180
+  expect saved_in(100, :cunning) > 1800
 }
 
-test "flipping gates blindly, or feeding the tubes in turn, saves under half" {
+test "flipping gates at random, or feeding the tubes in turn, saves under half" {
   spell = each(5, 20, 40, 60, 100)
-  expect saved_in_ten_nights(:blind(spell)) < 120
-  expect saved_in_ten_nights(:in_turn(spell)) < 120
+  expect saved_in(10, :blind(spell)) < 120
+  expect saved_in(10, :in_turn(spell)) < 120
+}
+
+test "drumming on the keys can save over half, but stays two plants short of choosing the moment" {
+  set_time_limit(120s)
+
+  // The first is a leisurely one. The rest are among the best that slow/drummers.stet finds.
+  (keys, spell) = each(("SDA", 50), ("ADSA", 8), ("ASSA", 7), ("ASD", 2), ("SDA", 22))
+  expect 1200 < saved_in(100, :drumming(keys, spell)) < 1600
 }
