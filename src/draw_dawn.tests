@@ -1,3 +1,7 @@
+import random
+import ./layout { Gate }
+import ./rhythm
+
 test "each kind of guess is put into words" {
   expect in_words(none) == "I never heard two clacks."
   expect in_words(:roughly(64)) == "I can't find a pattern. Every 3.2 seconds, maybe?"
@@ -25,4 +29,55 @@ test "the count is set beside the best of the earlier nights, and a tie doesn't 
   expect headline(9, none) == "9 of 24 plants survived the night"
   expect headline(9, 8) == "9 of 24 plants survived the night, your best yet"
   expect headline(9, 9) == "9 of 24 plants survived the night (your best is 9)"
+}
+
+// The gates are flipped at uneven times until dawn, so that there's no pattern to hear.
+fn restless_night(seed: Int) -> Night {
+  var tonight = Night.new(seed), rng = random.new(seed)
+  while not tonight.is_over() {
+    if rng.below(20) == 0 { tonight.flip(Gate.all[rng.below(3)]) }
+    tonight.step()
+  }
+
+  tonight
+}
+
+// The text beside each deer's portrait: its guess in words, its strip and its record.
+fn reports(tonight: Night) -> List<List<Text>> {
+  var frame = Frame.new((79, 24))
+  draw(edit frame, tonight, none)
+  text = frame.text()
+  lines = text.lines()
+    .map(line => line.char_list()[min(14, line.char_count())..].map(c => "{c}").join(""))
+  [9, 13, 17, 21].map(top => copy lines[top..top + 3])
+}
+
+test "each deer reports its own guess, in words and as a strip" {
+  // The night ends with these intervals, of which the deer average the last 1, 8, 2 and 4.
+  tonight = restless_night(1)
+  expect tonight.herd[0].ear.intervals.last_items(8) == [80, 14, 45, 70, 2, 128, 43, 63]
+  guesses = [("Fawn", "3.2", 63), ("Stag", "2.8", 55), ("Buck", "2.7", 53), ("Doe", "3.0", 59)]
+  for i, report in reports(tonight) {
+    (name, seconds, interval) = guesses[i]
+    expect report[0] == "{name}: “I can't find a pattern. Every {seconds} seconds, maybe?”"
+    expect report[1] == as_strip(:roughly(interval))
+  }
+}
+
+test "each deer reports what it ate, and what it made of the clacks since it came" {
+  tonight = restless_night(each(0..10))
+  for i, report in reports(tonight) {
+    visitor = tonight.herd[i]
+    var ear = rhythm.Ear.new(visitor.kind.memory), heard = 0, foreseen = 0, bolts = 0
+    for clack in tonight.clacks.last_items(visitor.ear.intervals.size + 1) {
+      heard += 1
+      if ear.prediction() is some(tick) and (clack.tick - tick).abs() <= 6 { foreseen += 1 }
+      if clack.impressions[i].reaction is :bolts { bolts += 1 }
+      ear.hear(clack.tick)
+    }
+
+    eaten = (960 - tonight.beds[Int(visitor.tube)].bites_left) / 160
+    expect report[0].starts_with(visitor.kind.title)
+    expect report[2].words().filter_map(word => word.to_int()) == [eaten, bolts, foreseen, heard]
+  }
 }

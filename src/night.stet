@@ -61,8 +61,16 @@ pub fn Night.new(seed: Int) -> Night {
 
 pub fn Night.is_over(self) -> Bool { @now == dawn }
 pub fn Night.bed_by(self, tube: Tube) -> Bed { @beds[Int(tube)] }
-pub fn Night.surviving_plants(self) -> Size { @beds.sum(plants => plants.standing()) }
 pub fn Night.flip(edit self, gate: Gate) { @works.flip(gate) }
+
+pub fn Night.surviving_plants(self) -> Size {
+  // Every plant that has a bite left counts, in every bed, and no other does.
+  claim result == Tube.all.sum(tube => {
+    range_list(0, bed.plants).count(inner => @bed_by(tube).bites_left > inner * bed.bites_per_plant)
+  })
+
+  @beds.sum(plants => plants.standing())
+}
 
 // Moves on by one tick.
 pub fn Night.step(edit self) {
