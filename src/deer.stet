@@ -104,17 +104,20 @@ pub proof fn nearer_and_less_expected_is_no_less_frightening(worse: Encounter, m
 pub fn Deer.hear(edit self, clacking: Tube, now: Size) -> Reaction {
   claim result == reaction_to((old self).fright_from(clacking, now))
 
-  // It does as that reaction says, for longer the more frightened it is, and never for less long
-  // than an earlier clack made it.
+  // It does as that reaction says, for as long as this fright or what's left of an earlier one.
   spec fright_felt = (old self).fright_from(clacking, now)
   claim match result {
     :ignores => @activity == old @activity
     :flinches => if old @activity is :fleeing(_) {
       @activity == old @activity
     } else {
-      @activity is :frozen(ticks) and ticks >= fright_felt
+      @activity is :frozen(ticks)
+        and ticks >= fright_felt
+        and (ticks == fright_felt or @activity == old @activity)
     }
-    :bolts => @activity is :fleeing(paces) and paces >= fright_felt
+    :bolts => @activity is :fleeing(paces)
+      and paces >= fright_felt
+      and (paces == fright_felt or @activity == old @activity)
   }
 
   claim if old @activity is :fleeing(before) { @activity is :fleeing(after) and after >= before }

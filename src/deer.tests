@@ -63,3 +63,26 @@ test "a fainter clack doesn't shorten a flight" {
   _ = doe.hear(each(Tube.all), 1)
   expect doe.activity == flight
 }
+
+test "a deer that bolts runs a pace for each point of fright" {
+  var (doe, plants) = grazing_doe([0, 100])
+  now = each(290, 300)
+  (start, felt) = (doe.paces, doe.fright_from(:upper_left, now))
+  expect doe.hear(:upper_left, now) is :bolts
+  while doe.activity is :fleeing(_) { doe.step(edit plants) }
+  expect doe.paces == start + felt
+}
+
+test "deer with shorter memories walk faster" {
+  waits = Kind.all.sorted_by(kind => Deer.new(kind, :upper_left).ear.memory).map(kind => {
+    var visitor = Deer.new(kind, :upper_left), plants = Bed.new(), ticks = 0
+    while visitor.activity is not :grazing {
+      visitor.step(edit plants)
+      ticks += 1
+    }
+
+    ticks
+  })
+
+  expect every i in 1..waits.size { waits[i - 1] < waits[i] }
+}

@@ -40,6 +40,12 @@ pub fn Game.toggle(edit self) {
 pub fn Game.flip(edit self, gate: Gate) {
   claim if old @phase is not :playing { identical(self, old self) }
 
+  // During play, that gate always turns, and no other does.
+  claim every other: Gate {
+    (@tonight.works.open_side(other) != (old @tonight.works).open_side(other))
+      == (old @phase is :playing and other == gate)
+  }
+
   if @phase is :playing { @tonight.flip(gate) }
 }
 
@@ -64,6 +70,18 @@ test "dawn comes after two minutes of play" {
   game.step()
   game.toggle()
   expect game.phase is :dawn
+}
+
+test "each night has its deer drawn afresh" {
+  var game = Game.new(1), herds = Set<Text>()
+  game.toggle()
+  for _ in 0..4 {
+    while game.phase is :playing { game.step() }
+    herds.add("{game.tonight.herd.map(visitor => (visitor.kind, visitor.tube))}")
+    game.play_again()
+  }
+
+  expect herds.size == 4
 }
 
 test "the best night is remembered through better and worse ones" {

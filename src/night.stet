@@ -61,7 +61,13 @@ pub fn Night.new(seed: Int) -> Night {
 
 pub fn Night.is_over(self) -> Bool { @now == dawn }
 pub fn Night.bed_by(self, tube: Tube) -> Bed { @beds[Int(tube)] }
-pub fn Night.flip(edit self, gate: Gate) { @works.flip(gate) }
+
+pub fn Night.flip(edit self, gate: Gate) {
+  claim identical(self, Night { ..old self, works: @works })
+  claim @works.tubes == old @works.tubes and @works.channels == old @works.channels
+
+  @works.flip(gate)
+}
 
 pub fn Night.surviving_plants(self) -> Size {
   // Every plant that has a bite left counts, in every bed, and no other does.
@@ -75,6 +81,9 @@ pub fn Night.surviving_plants(self) -> Size {
 // Moves on by one tick.
 pub fn Night.step(edit self) {
   claim if old @is_over() { identical(self, old self) } else { @now == old @now + 1 }
+
+  // Only the player moves a gate.
+  claim @works.gates == old @works.gates
 
   // The log keeps the earlier clacks, and gains one for each tube whose swing ends in this tick.
   claim (old @clacks).is_prefix_of(@clacks)

@@ -47,7 +47,9 @@ fn best_period(intervals: [Size]) -> Size? {
 
   claim every period in 1..intervals.size / 2 + 1 {
     if echoes(intervals, period) >= period {
-      result is some(chosen) and echoes(intervals, chosen) >= echoes(intervals, period)
+      result is some(chosen)
+        and echoes(intervals, chosen) >= echoes(intervals, period)
+        and (chosen <= period or echoes(intervals, chosen) > echoes(intervals, period))
     }
   }
 
@@ -62,6 +64,10 @@ fn best_period(intervals: [Size]) -> Size? {
     // No pattern that's been tried so far goes back further than the best one.
     invariant every tried in 1..period {
       if echoes(intervals, tried) >= tried { most_echoes >= echoes(intervals, tried) }
+    }
+
+    invariant if best is some(chosen) {
+      every shorter in 1..chosen { echoes(intervals, shorter) < most_echoes }
     }
 
     count = echoes(intervals, period)
@@ -138,6 +144,8 @@ pub fn guess(intervals: [Size], memory: Size) -> Guess? {
     }
   }
 
+  claim (result is none) == intervals.is_empty()
+
   // A pattern that it names is one that it has just heard twice over.
   claim if result is some(:repeating(pattern)) {
     ends_twice_over(intervals, pattern.size)
@@ -190,7 +198,11 @@ pub fn Ear.hear(edit self, now: Size) {
 pub fn Ear.best_guess(self) -> Guess? { guess(@intervals, @memory) }
 
 // The tick at which the next clack is expected.
-pub fn Ear.prediction(self) -> Size? { (try @last_clack) + (try @best_guess()).next_interval() }
+pub fn Ear.prediction(self) -> Size? {
+  claim (result is none) == (@heard.size < 2)
+
+  (try @last_clack) + (try @best_guess()).next_interval()
+}
 
 // This rhythm has been heard for two rounds or more, and its next clack is due now.
 pub spec fn Ear.is_on_the_beat(self, beat: Beat, now: Int) -> Bool {
