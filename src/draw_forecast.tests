@@ -11,6 +11,9 @@ fn drawn(tonight: Night) -> List<Text> {
   frame.text().lines().map(line => "{line}")
 }
 
+// The column for a tick, at four columns to a second.
+fn place(tick: Size, tonight: Night) -> Int { 39 + (tick - tonight.now).floor_div(5) }
+
 test "a lane has the clacks that were heard, the one that's expected, and the good moments" {
   // The stag has heard 708, 722, 758, 808 and 822, and expects 858.
   lines = drawn(left_alone_until(830))
@@ -44,4 +47,27 @@ test "a caption says what the deer then does when its tube clacks" {
   }
 
   expect checked >= 5
+}
+
+test "each lane has just the clacks that its own deer heard, and its own prediction" {
+  var tonight = Night.new(each(0..4)), differing = 0
+  for _ in 0..700 {
+    tonight.step()
+    if tonight.now % 30 == 0 { tonight.flip(layout.Gate.all[tonight.now / 30 % 3]) }
+    if tonight.now % 10 != 0 { continue }
+    lines = drawn(tonight)
+    for visitor in tonight.herd {
+      lane = lines[20 + Int(visitor.tube)].char_list()
+      heard = if visitor.ear.last_clack is none { 0 } else { visitor.ear.intervals.size + 1 }
+      clacks = tonight.clacks.last_items(heard).map(clack => place(clack.tick, tonight))
+      expected = visitor.ear.prediction().map(tick => place(tick, tonight))
+      if visitor.ear.prediction() != tonight.herd[0].ear.prediction() { differing += 1 }
+      for column in 9..=77 {
+        expect (lane[column] == '◆') == (expected == column)
+        expect (lane[column] == '●') == (expected != column and clacks.has(column))
+      }
+    }
+  }
+
+  expect differing > 0
 }

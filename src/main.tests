@@ -44,3 +44,17 @@ test "a whole night is played on the terminal, and dawn comes two minutes after 
   Stdin.after(quits_after, "q")
   expect main() == 0 and Stdout.out.contains("The deer got used to it.") == sees_dawn
 }
+
+test "the same keys don't bring the same night when the program is run again" {
+  run_as_written()
+  var drawn = List<List<u8>>()
+  for _ in 0..2 {
+    start = Stdout.out.size
+    Stdin.after(1s, " ")
+    Stdin.after(35s, "q")
+    expect main() == 0
+    drawn.push(copy Stdout.out[start..])
+  }
+
+  expect drawn[0] != drawn[1]
+}

@@ -35,7 +35,7 @@ fn Screen.wait(edit self, count: Size) {
 }
 
 fn Screen.char_at(edit self, column: Int, row: Int) -> Char {
-  @text().lines()[row].char_list()[column]
+  @text().lines()[row].char_list().get(column) else ' '  // A line's trailing blanks are left off.
 }
 
 test "each gate's key turns its arrow, in either case" {
@@ -216,4 +216,72 @@ test "each tube's spill is seen in every cell of the channel beneath it" {
     expect screen.char_at(cell.column, cell.row) == '█'
     screen.game.step()
   }
+}
+
+test "dawn gives its verdict on the night, and sets the count beside the best earlier one" {
+  var screen = Screen.new()
+  for _ in 0..night.dawn { screen.game.step() }
+  screen.press("\r")
+  while screen.game.phase is :playing {
+    screen.game.step()
+    now = screen.game.tonight.now
+    if now % 50 == 0 { screen.game.flip(Gate.all[now / 50 % 3]) }
+  }
+
+  saved = screen.game.tonight.surviving_plants()
+  expect 8 <= saved <= 14 and screen.text().contains("You caught them out now and then.")
+  expect screen.text().contains(" {saved} of 24 plants survived the night, your best yet")
+}
+
+test "each tube shows its own water, and has its mouth down from its tip until it falls back" {
+  tube = each(Tube.all)
+  var screen = Screen.new()
+  if tube.side is :right { screen.press("s") }
+  (column, row) = (tube.mouth.column, tube.mouth.row)
+  post = (column + tube.stone().column) / 2
+  while not screen.game.tonight.works.bamboo(tube).is_tipped() {
+    percent = 100 * screen.game.tonight.works.bamboo(tube).water / tube.capacity
+    label = List.filled_by(5, i => "{screen.char_at(post - 2 + i, row - 2)}")
+    expect label.join("").trim() == "{percent}%" and screen.char_at(column, row - 1) == '█'
+    screen.game.step()
+  }
+
+  expect screen.char_at(column, row + 1) == '█' and screen.char_at(column, row - 1) != '█'
+  for _ in 0..10 { screen.game.step() }
+  expect screen.char_at(column, row - 1) == '█' and screen.char_at(column, row + 1) != '█'
+}
+
+test "two clacks at once are both shown, each under its own stone" {
+  var screen = Screen.new()
+  for (wait, key) in [(20, "d"), (60, "s"), (110, "s"), (28, "")] {
+    screen.wait(wait)
+    screen.press(key)
+  }
+
+  expect screen.text().count("CLACK") == 2
+  expect screen.char_at(25, 10) == 'A' and screen.char_at(53, 17) == 'A'
+}
+
+test "each deer shows its own reaction to a clack, above its own head" {
+  var screen = Screen.new(), rng = random.new(each(0..3)), seen = Set<Char>()
+  while screen.game.tonight.now < night.dawn - 1 {
+    if rng.below(20) == 0 { screen.game.flip(Gate.all[rng.below(3)]) }
+    screen.game.step()
+    clack = screen.game.tonight.clacks.last() else continue
+    if clack.tick < screen.game.tonight.now { continue }
+    for i, impression in clack.impressions {
+      visitor = screen.game.tonight.herd[i]
+      if visitor.paces > 15 { continue }  // Part of the remark could be off the screen.
+      head = visitor.tube.path(visitor.paces + 2)
+      shown = screen.char_at(head.column - 1, head.row - 5)
+      seen.add(shown)
+      expect shown == match impression.reaction {
+        :bolts => '!'
+        :flinches => '?'
+        :ignores => if impression.missed_by <= 6 { 'e' } else { 'm' }  // "knew it" or "meh"
+      }
+    }
+  }
+
+  expect seen.size == 4
 }
