@@ -97,6 +97,14 @@ pub fn Night.step(edit self) {
     clack.tick == @now and clack.impressions.size == @herd.size
   }
 
+  // Each deer takes a tick's first clack where it stood, and with the prediction that it had. A
+  // second goes through `sound` too, once the deer has learned from the first.
+  claim if @clacks.get(old @clacks.size) is some(clack) {
+    every i, visitor in old @herd {
+      clack.impressions[i].reaction == deer.reaction_to(visitor.fright_from(clack.tube, @now))
+    }
+  }
+
   // A deer that a clack startles doesn't get the bite that it was about to take.
   claim every clack in @clacks[old @clacks.size..] {
     every i, impression in clack.impressions {
