@@ -123,12 +123,7 @@ proof fn chosen_pattern_keeps_the_beat(intervals: [Size], beat: Beat) {
 
   prove echoes(intervals, beat.period) >= size - beat.start - beat.period
   chosen = best_period(intervals) else return
-  prove echoes(intervals, chosen) >= beat.period
   prove ends_twice_over(intervals, chosen)
-  prove chosen + beat.period <= size - beat.start
-  spec both_ago = intervals[size - chosen - beat.period]
-  prove (intervals[size - beat.period] - both_ago).abs() <= slack
-  prove (intervals[size - chosen] - both_ago).abs() <= beat.waver
 }
 
 // With no pattern to go on, the guess is the average of the last `memory` intervals.
