@@ -173,6 +173,8 @@ pub fn Deer.step(edit self, edit its_bed: Bed) {
       and @activity is :grazing
       and @paces == old @paces)
 
+  claim if old @is_startled() { @activity is not :grazing }
+
   // It never walks on past a plant.
   claim if old @paces >= (old its_bed).edge() { @paces >= its_bed.edge() }
 

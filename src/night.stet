@@ -137,6 +137,13 @@ pub fn Night.step(edit self) {
   for done, tube in clacked {
     invariant @clacks[old @clacks.size..].map(clack => clack.tube) == clacked[..done]
 
+    // A deer that one clack startles is still startled after the next.
+    invariant every clack in @clacks[old @clacks.size..] {
+      every i, impression in clack.impressions {
+        impression.reaction is :ignores or @herd[i].is_startled()
+      }
+    }
+
     @clacks.push(sound(edit @herd, tube, @now))
   }
 
