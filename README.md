@@ -24,17 +24,21 @@ Each deer has a lane at the bottom of the screen, in which time runs from left t
 The line is now, `●` is a clack that it heard, and `◆` is when it expects the next. The rest says what it would do, from where it stands, if the tube by its bed clacked then: ignore it (`·`), flinch (`▂`) or bolt (`▆`).
 
 ## What's proved
-- A tube at rest tips exactly when its water reaches capacity, and clacks once, at the end of its swing.
-- No water is lost or made up. All that a tube spills enters its own channel, and moves down it a cell at a time.
-- A clack within 0.3 seconds of a deer's prediction doesn't frighten it. A smaller distance or a wider miss never frightens it less.
-- If all that a deer has heard is one pattern, repeated exactly and at least twice over, it ignores the pattern's next clack.
-- A deer in its bed bolts if that bed's tube clacks five seconds or more from its prediction.
-- A bed only loses a bite to a deer that's grazing at its outermost plant, and nothing grows back.
+The proofs are about the rules, and stop short of the screen and the keys. They don't rule out a panic.
+
+- A tube at rest tips exactly when its water reaches capacity. Each tip ends in one clack at the end of its swing, unless dawn comes first. Every deer that has come hears every clack, even two at once.
+- No water is lost or made up. Water that reaches a gate leaves by its open side, and only a flip turns a gate. All that a tube spills enters its own channel, and moves down it a cell at a time.
+- A clack within 0.3 seconds of a deer's prediction doesn't frighten it. One whose stone is nearer to its nose, or that's further from the time it predicted, never frightens it less. That holds between any two deer and tubes, so nothing else counts.
+- A deer in its bed bolts if that bed's tube clacks five seconds or more from its prediction, or before it has one. It ignores any clack from over 42 columns away.
+- Whatever a deer heard before, once it has heard two rounds of a rhythm it ignores the next clack, if each interval is within 0.2 seconds of the one a round earlier. Within 0.3 seconds, it flinches at most.
+  - The exception is a rhythm that's only the end of a longer pattern, which the deer has also just heard twice over. That can't happen once the rhythm has had its two rounds and as many clacks again as came before it.
+- If a deer guesses a pattern, it has just heard that pattern twice over, to within 0.3 seconds.
+- A bed only loses a bite to a deer that's grazing at its outer edge, and that no clack has just startled. Nothing grows back, and the count is of just the plants that have a bite left.
 - The water and the deer stand still before the night begins, in a pause and at dawn.
 
 ## What's only tested
-- That gates and channels lead where they're drawn, and that each tube's channel is the one beneath it.
-- How the distance and the miss are measured, and that every deer hears every clack.
-- That deer also learn a rhythm that wavers, or that follows an irregular spell.
+- That gates and channels lead where they're drawn, that each tube's channel is the one beneath it, and that deer, plants and stones are drawn where the rules have them.
+- That the water falls into a rhythm when you let go, and how soon that stops working. In 60 simulated nights, no clack disturbed a deer more than 25 seconds after the last flip.
+- What a deer expects when it hears no pattern, when it comes, how fast it walks, and how long it stands or runs after a fright.
 - That timing pays, on average and for the simulated players that were tried. One who picks each moment saves over 18 of the 24 plants, and one who does nothing saves none. Flipping at random saves under 12, but drumming a few keys in turn without looking can save more: about 12 for S, D, A with 2.5 seconds between keys, and nearly 16 for the best that slow/drummers.stet finds among patterns of up to four keys. Another blind player might do better, and so might any of them on a single night.
-- The keys and all that's on the screen, including the count and the guesses at dawn.
+- The keys and what's on the screen, including the count and each deer's own guess at dawn. Colors aren't tested, so nor is the water that's drawn inside a tube, though its percentage is.
