@@ -1,3 +1,4 @@
+import ./helpers { played_until }
 import ./layout { Side }
 
 fn Night.open(edit self, gate: Gate, side: Side) {
@@ -141,6 +142,23 @@ test "two tubes that tip together make two clacks, and a deer hears them both" {
   expect both.map(clack => (clack.tick, clack.tube)) == [(218, :upper_left), (218, :lower_right)]
   expect both.all(clack => clack.impressions.size == night.herd.size)
   expect night.herd[0].ear.last_clack == 218 and night.herd[0].ear.intervals.last() == 0
+}
+
+test "a deer that predicted the moment goes on grazing, even if two tubes clack in it" {
+  var night = played_until(484, seed: 4, flips: [(191, :left), (468, :left)])
+  expect night.herd[0].activity is :grazing and night.herd[0].ear.prediction() == 485
+  night.step()
+  expect night.clacks.count(clack => clack.tick == 485) == 2
+  expect night.herd[0].activity is :grazing
+}
+
+test "a deer bolts at a surprise from its own tube, even if another clacks in the same moment" {
+  var night = played_until(358, seed: 4, flips: [(235, :left), (336, :left)])
+  expect night.herd[0].activity is :grazing and night.herd[0].ear.prediction() == 250
+  night.step()
+  expect night.clacks.last_items(2).map(clack => (clack.tick, clack.tube))
+    == [(359, :upper_left), (359, :lower_left)]
+  expect night.herd[0].tube is :lower_left and night.herd[0].activity is :fleeing(_)
 }
 
 test "priming the tubes and choosing the moment saves over three quarters of the plants" {
