@@ -97,11 +97,26 @@ pub fn Night.step(edit self) {
     clack.tick == @now and clack.impressions.size == @herd.size
   }
 
-  // Each deer takes a tick's first clack where it stood, and with the prediction that it had. A
-  // second goes through `sound` too, once the deer has learned from the first.
-  claim if @clacks.get(old @clacks.size) is some(clack) {
+  // Each deer takes every clack where it stood, and with the prediction that it had before this
+  // tick. So it makes no difference which of two tubes is heard first.
+  claim every clack in @clacks[old @clacks.size..] {
     every i, visitor in old @herd {
       clack.impressions[i].reaction == deer.reaction_to(visitor.fright_from(clack.tube, @now))
+    }
+  }
+
+  // However many tubes clack, they can't startle a deer that predicted the moment to 0.3 seconds.
+  claim every i, visitor in old @herd {
+    if visitor.ear.prediction() is some(predicted)
+        and (@now - predicted).abs() <= 3 * ticks.per_second / 10 {
+      visitor.is_startled() or not @herd[i].is_startled()
+    }
+  }
+
+  // Nor can one of them keep a deer from running when another makes it bolt.
+  claim every clack in @clacks[old @clacks.size..] {
+    every i, impression in clack.impressions {
+      impression.reaction is not :bolts or @herd[i].activity is :fleeing(_)
     }
   }
 
