@@ -52,6 +52,9 @@ pub fn Deer.nose(self) -> Point { @tube.path(@paces) }
 
 pub spec fn Deer.is_startled(self) -> Bool { @activity is :frozen(_) | :fleeing(_) }
 
+// It will still be fleeing after its next step.
+pub spec fn Deer.is_running(self) -> Bool { @activity is :fleeing(paces) and paces > 1 }
+
 // The square of the distance on the screen from its nose to a tube's stone, where a row is as far
 // as two columns.
 spec fn Deer.squared_distance_to(self, tube: Tube) -> Int {
@@ -100,9 +103,10 @@ pub proof fn nearer_and_less_expected_is_no_less_frightening(worse: Encounter, m
   if narrow <= wide { fright.wider_miss_is_no_less_frightening(far, narrow, wide) }
 }
 
-// Reacts to a clack, and only then learns from it.
-pub fn Deer.hear(edit self, clacking: Tube, now: Size) -> Reaction {
+// Reacts to a clack. Its prediction stands until it learns from that clack.
+pub fn Deer.react(edit self, clacking: Tube, now: Size) -> Reaction {
   claim result == reaction_to((old self).fright_from(clacking, now))
+  claim identical(self, Deer { ..old self, activity: @activity })
 
   // It does as that reaction says, for as long as this fright or what's left of an earlier one.
   spec fright_felt = (old self).fright_from(clacking, now)
@@ -159,8 +163,19 @@ pub fn Deer.hear(edit self, clacking: Tube, now: Size) -> Reaction {
     (:bolts, _) => :fleeing(felt)
   }
 
-  @ear.hear(now)
   reaction
+}
+
+// Learns from clacks at these ticks.
+pub fn Deer.learn(edit self, clacks: [Size]) {
+  claim @ear.heard == old @ear.heard + clacks
+  claim identical(self, Deer { ..old self, ear: @ear })
+
+  for done, tick in clacks {
+    invariant @ear.heard == old @ear.heard + clacks[..done]
+
+    @ear.hear(tick)
+  }
 }
 
 // Moves on by one tick.
@@ -173,7 +188,8 @@ pub fn Deer.step(edit self, edit its_bed: Bed) {
       and @activity is :grazing
       and @paces == old @paces)
 
-  claim if old @is_startled() { @activity is not :grazing }
+  claim if old @is_startled() { @activity is not :grazing } else { not @is_startled() }
+  claim if old @is_running() { @activity is :fleeing(_) }
 
   // It never walks on past a plant.
   claim if old @paces >= (old its_bed).edge() { @paces >= its_bed.edge() }

@@ -1,14 +1,14 @@
-// A doe that has heard these clacks from across the garden, and has just taken her first bite.
+// A doe that has heard clacks at these ticks, and has just taken her first bite.
 fn grazing_doe(clacks: [Size]) -> (Deer, Bed) {
   var doe = Deer.new(:doe, :upper_left), plants = Bed.new()
-  for tick in clacks { _ = doe.hear(:lower_right, tick) }
+  doe.learn(clacks)
   while doe.activity is not :grazing { doe.step(edit plants) }
   (doe, plants)
 }
 
 fn reaction_after(clacks: [Size], clacking: Tube, now: Size) -> Reaction {
   var doe = grazing_doe(clacks).0
-  doe.hear(clacking, now)
+  doe.react(clacking, now)
 }
 
 test "an undisturbed deer eats each plant from right beside it, and then rests" {
@@ -36,7 +36,7 @@ test "the same surprise does less from further away" {
 test "a deer that bolts runs out of sight without eating, and comes back" {
   var (doe, plants) = grazing_doe([])
   before = plants
-  _ = doe.hear(:upper_left, 0)
+  _ = doe.react(:upper_left, 0)
   while doe.activity is :fleeing(_) { doe.step(edit plants) }
   expect doe.nose().column < 0
   while doe.paces > plants.edge() { doe.step(edit plants) }
@@ -49,7 +49,7 @@ test "a deer that flinches stops eating for a tick for each point of fright" {
   var (doe, plants) = grazing_doe([0, 100])
   before = plants
   felt = doe.fright_from(:upper_left, 240)
-  _ = doe.hear(:upper_left, 240)
+  _ = doe.react(:upper_left, 240)
   for _ in 0..felt { doe.step(edit plants) }
   expect plants == before
   doe.step(edit plants)
@@ -58,9 +58,10 @@ test "a deer that flinches stops eating for a tick for each point of fright" {
 
 test "a fainter clack doesn't shorten a flight" {
   var doe = grazing_doe([]).0
-  _ = doe.hear(:upper_left, 0)
+  _ = doe.react(:upper_left, 0)
   flight = doe.activity
-  _ = doe.hear(each(Tube.all), 1)
+  doe.learn([0])
+  _ = doe.react(each(Tube.all), 1)
   expect doe.activity == flight
 }
 
@@ -68,7 +69,7 @@ test "a deer that bolts runs a pace for each point of fright" {
   var (doe, plants) = grazing_doe([0, 100])
   now = each(290, 300)
   (start, felt) = (doe.paces, doe.fright_from(:upper_left, now))
-  expect doe.hear(:upper_left, now) is :bolts
+  expect doe.react(:upper_left, now) is :bolts
   while doe.activity is :fleeing(_) { doe.step(edit plants) }
   expect doe.paces == start + felt
 }

@@ -65,13 +65,16 @@ test "each deer reports its own guess, in words and as a strip" {
 }
 
 test "each deer reports what it ate, and what it made of the clacks since it came" {
-  tonight = restless_night(each(0..10))
+  // On the last two of these nights, a deer predicts a moment in which two tubes clack.
+  tonight = restless_night(each(0, 1, 2, 3, 4, 5, 6, 7, 8, 9, 316, 878))
   for i, report in reports(tonight) {
     visitor = tonight.herd[i]
     var ear = rhythm.Ear.new(visitor.kind.memory), heard = 0, foreseen = 0, bolts = 0
+    var prediction: Size? = none
     for clack in tonight.clacks.last_items(visitor.ear.intervals.size + 1) {
       heard += 1
-      if ear.prediction() is some(tick) and (clack.tick - tick).abs() <= 6 { foreseen += 1 }
+      if ear.last_clack != clack.tick { prediction = ear.prediction() }
+      if prediction is some(tick) and (clack.tick - tick).abs() <= 6 { foreseen += 1 }
       if clack.impressions[i].reaction is :bolts { bolts += 1 }
       ear.hear(clack.tick)
     }

@@ -148,20 +148,7 @@ pub fn Night.step(edit self) {
   }
 
   // Clacks come before bites, so that one in the nick of time still saves a plant.
-  clacked = @works.step()
-  for done, tube in clacked {
-    invariant @clacks[old @clacks.size..].map(clack => clack.tube) == clacked[..done]
-
-    // A deer that one clack startles is still startled after the next.
-    invariant every clack in @clacks[old @clacks.size..] {
-      every i, impression in clack.impressions {
-        impression.reaction is :ignores or @herd[i].is_startled()
-      }
-    }
-
-    @clacks.push(sound(edit @herd, tube, @now))
-  }
-
+  @clacks += sound_together(edit @herd, @works.step(), @now)
   for done, edit visitor in @herd {
     invariant every tube: Tube {
       @beds[Int(tube)] == (old @beds)[Int(tube)] or any i in 0..done {
@@ -175,11 +162,49 @@ pub fn Night.step(edit self) {
   }
 }
 
+// None of these clacks comes before another, so the deer react to them all before they learn from
+// any.
+fn sound_together(edit herd: List<Deer>, tubes: [Tube], now: Size) -> List<Clack> {
+  claim result.map(clack => clack.tube) == tubes
+  claim herd.size == old herd.size
+  claim every clack in result { clack.tick == now and clack.impressions.size == herd.size }
+  claim every i, visitor in herd {
+    visitor.ear.heard == (old herd)[i].ear.heard + result.map(clack => clack.tick)
+      and visitor.tube == (old herd)[i].tube
+      and visitor.paces == (old herd)[i].paces
+  }
+
+  claim every clack in result {
+    every i, impression in clack.impressions {
+      impression.reaction == deer.reaction_to((old herd)[i].fright_from(clack.tube, now))
+        and (impression.reaction is :ignores or herd[i].is_startled())
+        and (impression.reaction is not :bolts or herd[i].is_running())
+    }
+  }
+
+  claim every i, visitor in old herd {
+    if visitor.ear.prediction() is some(predicted)
+        and (now - predicted).abs() <= 3 * ticks.per_second / 10 {
+      herd[i].is_startled() == visitor.is_startled()
+    }
+  }
+
+  var clacks = List<Clack>()
+  for done, tube in tubes {
+    invariant clacks.map(clack => clack.tube) == tubes[..done]
+
+    clacks.push(sound(edit herd, tube, now))
+  }
+
+  for edit visitor in herd { visitor.learn(clacks.map(clack => clack.tick)) }
+  clacks
+}
+
 fn sound(edit herd: List<Deer>, tube: Tube, now: Size) -> Clack {
   claim result.tick == now and result.tube == tube
   claim herd.size == old herd.size and result.impressions.size == herd.size
   claim every i, visitor in herd {
-    visitor.ear.heard == (old herd)[i].ear.heard + [now]
+    identical(visitor.ear, (old herd)[i].ear)
       and visitor.tube == (old herd)[i].tube
       and visitor.paces == (old herd)[i].paces
   }
@@ -190,15 +215,20 @@ fn sound(edit herd: List<Deer>, tube: Tube, now: Size) -> Clack {
   }
 
   claim every i, visitor in herd {
-    if result.impressions[i].reaction is not :ignores or (old herd)[i].is_startled() {
-      visitor.is_startled()
+    visitor.is_startled()
+      == (result.impressions[i].reaction is not :ignores or (old herd)[i].is_startled())
+  }
+
+  claim every i, visitor in herd {
+    if result.impressions[i].reaction is :bolts or (old herd)[i].is_running() {
+      visitor.is_running()
     }
   }
 
   var impressions = List<Impression>()
   for edit visitor in herd {
     missed_by = fright.miss(visitor.ear.prediction(), now)
-    impressions.push(Impression { missed_by, reaction: visitor.hear(tube, now) })
+    impressions.push(Impression { missed_by, reaction: visitor.react(tube, now) })
   }
 
   Clack { tick: now, tube, impressions }
