@@ -1,3 +1,5 @@
+import ./helpers { played_until, style_at }
+
 // A night on which nobody has touched the gates, so the upper left tube clacks at 58, 108, 158…
 fn left_alone_until(tick: Size) -> Night {
   var tonight = Night.new(1)
@@ -70,4 +72,12 @@ test "each lane has just the clacks that its own deer heard, and its own predict
   }
 
   expect differing > 0
+}
+
+test "the mark for a clack that made a deer bolt keeps its color when another shares its column" {
+  tonight = played_until(368, seed: 1, flips: [(210, :right), (230, :middle), (340, :middle)])
+  var frame = Frame.new((79, 24))
+  draw(edit frame, tonight)
+  expect tonight.herd[1].tube is :upper_left and tonight.herd[1].activity is :fleeing(_)
+  expect style_at(frame, 39, 20) == ink.mood(:bolts)
 }

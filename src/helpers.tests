@@ -1,4 +1,5 @@
 // What the tests of several modules share.
+import extra/tui { Frame, Style }
 import ./layout { Gate }
 import ./night { Night }
 
@@ -14,4 +15,9 @@ pub fn played_until(end: Size, seed: Int, flips: [(Int, Gate)]) -> Night {
   }
 
   tonight
+}
+
+pub fn style_at(frame: Frame, column: Int, row: Int) -> Style {
+  rows = frame.runs()
+  rows[row].flat_map(run => List.filled(run.text.char_count(), run.style))[column]
 }
