@@ -1,3 +1,4 @@
+import random
 import ./helpers { played_until }
 import ./layout { Gate }
 
@@ -17,4 +18,34 @@ test "a deer that bolts shows it, though it ignores a far clack at that moment o
   expect tonight.clacks.last_items(2).map(clack => clack.impressions[index].reaction)
     == [:bolts, :ignores]
   expect drawn(tonight).contains("!!!")
+}
+
+test "each deer shows its strongest reaction of the last 1.2 seconds, and nothing after that" (
+  seed: Int,
+) {
+  var tonight = Night.new(seed), rng = random.new(seed)
+  while tonight.now < 900 {
+    if rng.below(20) == 0 { tonight.flip(Gate.all[rng.below(3)]) }
+    tonight.step()
+    if tonight.now % 3 != 0 { continue }
+    text = drawn(tonight)
+    lines = text.lines()
+    recent = tonight.clacks.filter(clack => tonight.now - clack.tick < 24)
+    for i, visitor in tonight.herd {
+      felt = recent.filter_map(clack => clack.impressions.get(i))
+      expected = if felt.any(impression => impression.reaction is :bolts) {
+        '!'
+      } else if felt.any(impression => impression.reaction is :flinches) {
+        '?'
+      } else if felt.last() is some(latest) {
+        if latest.missed_by <= 6 { 'e' } else { 'm' }  // "knew it" or "meh"
+      } else {
+        ' '
+      }
+
+      head = visitor.tube.path(visitor.paces + 2)
+      if not 1 <= head.column <= 79 { continue }
+      expect (lines[head.row - 5].char_list().get(head.column - 1) else ' ') == expected
+    }
+  }
 }

@@ -1,3 +1,4 @@
+import random
 import ./helpers { played_until, style_at }
 
 // A night on which nobody has touched the gates, so the upper left tube clacks at 58, 108, 158…
@@ -80,4 +81,29 @@ test "the mark for a clack that made a deer bolt keeps its color when another sh
   draw(edit frame, tonight)
   expect tonight.herd[1].tube is :upper_left and tonight.herd[1].activity is :fleeing(_)
   expect style_at(frame, 39, 20) == ink.mood(:bolts)
+}
+
+test "each mark has the color of its deer's strongest reaction to the clacks in that column" (
+  seed: Int,
+) {
+  var tonight = Night.new(seed), rng = random.new(seed)
+  while tonight.now < 900 {
+    if rng.below(20) == 0 { tonight.flip(layout.Gate.all[rng.below(3)]) }
+    tonight.step()
+    if tonight.now % 49 != 0 { continue }
+    var frame = Frame.new((79, 24))
+    draw(edit frame, tonight)
+    lines = drawn(tonight)
+    for i, visitor in tonight.herd {
+      row = 20 + Int(visitor.tube)
+      for column, char in lines[row].char_list() {
+        if char != '●' { continue }
+        felt = tonight.clacks
+          .filter(clack => place(clack.tick, tonight) == column)
+          .filter_map(clack => clack.impressions.get(i)?.reaction)
+        strongest = [Reaction.bolts, :flinches].first_where(reaction => felt.has(reaction))
+        expect style_at(frame, column, row) == ink.mood(strongest else :ignores)
+      }
+    }
+  }
 }
