@@ -21,6 +21,7 @@
 - With no pattern to go on, a deer expects the average of the last few intervals: one for the fawn, two for the buck, four for the doe and eight for the stag. Deer with shorter memories walk faster.
 - The spring fills the upper tubes in 2 and 2.5 seconds, and the lower ones in 5 and 5.5. A clack comes half a second after its tip.
 - A deer that flinches stands still for up to two seconds. One that bolts runs further the more frightened it is, and then walks back.
+- The remark over a deer's head is for its strongest reaction in the last 1.2 seconds, and a mark in its lane has the color of its strongest in that quarter of a second.
 - A plant takes eight seconds to eat, and survives if any of it is left. A deer that has eaten its whole bed lies down, and goes for no other.
 - The night runs until dawn even if no plants are left. It waits while the window is too small.
 - The gates can't be flipped in a pause.

@@ -19,6 +19,7 @@ pub const woods_paces = 26
 pub const flinching_fright = 10
 pub const bolting_fright = 40
 
+// From the mildest to the strongest.
 pub type Reaction = ignores | flinches | bolts
 
 pub fn reaction_to(felt: Percent) -> Reaction {

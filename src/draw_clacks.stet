@@ -13,9 +13,10 @@ const remark_ticks = 24
 pub fn draw(edit frame: Frame, tonight: Night) {
   for clack in tonight.clacks { draw_sound(edit frame, clack, tonight.now) }
 
-  latest = tonight.clacks.last() else return
-  if tonight.now - latest.tick >= remark_ticks { return }
-  for i, impression in latest.impressions { draw_remark(edit frame, tonight.herd[i], impression) }
+  for i, visitor in tonight.herd {
+    recent = tonight.strongest_impression(i, tonight.now + 1 - remark_ticks, remark_ticks)
+    if recent is some(impression) { draw_remark(edit frame, visitor, impression) }
+  }
 }
 
 fn draw_sound(edit frame: Frame, clack: Clack, now: Size) {

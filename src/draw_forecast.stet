@@ -77,10 +77,10 @@ fn draw_lane(edit frame: Frame, tonight: Night, index: Size) {
     frame.put(now_column + ahead, row, glyph(reaction), ink.mood(reaction))
   }
 
-  for clack in tonight.clacks {
-    if clack.impressions.get(index) is some(impression)
-        and column_of(clack.tick, tonight.now) is some(column) {
-      frame.put(column, row, "●", ink.mood(impression.reaction))
+  for back in 0..=now_column - first_column {
+    start = tonight.now - back * ticks_per_column
+    if tonight.strongest_impression(index, start, ticks_per_column) is some(impression) {
+      frame.put(now_column - back, row, "●", ink.mood(impression.reaction))
     }
   }
 

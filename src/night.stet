@@ -78,6 +78,20 @@ pub fn Night.surviving_plants(self) -> Size {
   @beds.sum(plants => plants.standing())
 }
 
+// The strongest reaction that the deer at this place in the herd had to a clack in `span` ticks
+// from `start`. Of equals, it's the latest.
+pub fn Night.strongest_impression(self, index: Size, start: Int, span: Size) -> Impression? {
+  var strongest: Impression? = none
+  for clack in @clacks {
+    if not start <= clack.tick < start + span { continue }
+    impression = clack.impressions.get(index) else continue
+    if strongest is some(earlier) and Int(earlier.reaction) > Int(impression.reaction) { continue }
+    strongest = impression
+  }
+
+  strongest
+}
+
 // Moves on by one tick.
 pub fn Night.step(edit self) {
   claim if old @is_over() { identical(self, old self) } else { @now == old @now + 1 }

@@ -269,8 +269,10 @@ test "each deer shows its own reaction to a clack, above its own head" {
     screen.game.step()
     clack = screen.game.tonight.clacks.last() else continue
     if clack.tick < screen.game.tonight.now { continue }
-    for i, impression in clack.impressions {
-      visitor = screen.game.tonight.herd[i]
+    recent = screen.game.tonight.clacks.filter(other => clack.tick - other.tick < 24)
+    for i, visitor in copy screen.game.tonight.herd {
+      felt = recent.filter_map(other => other.impressions.get(i))
+      impression = felt.sorted_by(one => Int(one.reaction))[felt.size - 1]
       if visitor.paces > 15 { continue }  // Part of the remark could be off the screen.
       head = visitor.tube.path(visitor.paces + 2)
       shown = screen.char_at(head.column - 1, head.row - 5)
