@@ -1,4 +1,5 @@
 import random
+import ./helpers { played_until }
 import ./layout { Gate }
 import ./rhythm
 
@@ -83,4 +84,12 @@ test "each deer reports what it ate, and what it made of the clacks since it cam
     expect report[0].starts_with(visitor.kind.title)
     expect report[2].words().filter_map(word => word.to_int()) == [eaten, bolts, foreseen, heard]
   }
+}
+
+test "a deer that two quick clacks put to one flight is said to have bolted once" {
+  // An upper tube's spill tips the one beneath, and the fawn is running by the second clack.
+  flips = [(240, Gate.right), (330, Gate.middle), (430, Gate.right)]
+  expect played_until(496, seed: 1, flips).herd[0].activity is :fleeing(_)
+  expect record(played_until(492, seed: 1, flips), 0).contains("bolted 0 times")
+  expect record(played_until(497, seed: 1, flips), 0).contains("bolted 1 time,")
 }
