@@ -93,3 +93,18 @@ test "a deer that two quick clacks put to one flight is said to have bolted once
   expect record(played_until(492, seed: 1, flips), 0).contains("bolted 0 times")
   expect record(played_until(497, seed: 1, flips), 0).contains("bolted 1 time,")
 }
+
+test "each deer is said to have bolted as many times as it was seen to start running" (seed: Int) {
+  var tonight = Night.new(seed), rng = random.new(seed)
+  var flights = [0; 4], was_fleeing = [false; 4]
+  while not tonight.is_over() {
+    if rng.below(20) == 0 { tonight.flip(Gate.all[rng.below(3)]) }
+    tonight.step()
+    for i, visitor in tonight.herd {
+      if visitor.activity is :fleeing(_) and not was_fleeing[i] { flights[i] += 1 }
+      was_fleeing[i] = visitor.activity is :fleeing(_)
+    }
+  }
+
+  for i, report in reports(tonight) { expect report[2].contains("bolted {flights[i]} time") }
+}
