@@ -25,5 +25,6 @@
 - A plant takes eight seconds to eat, and survives if any of it is left. A deer that has eaten its whole bed lies down, and goes for no other.
 - The night runs until dawn even if no plants are left. It waits while the window is too small.
 - The gates can't be flipped in a pause.
+- Dawn counts a bolt each time that a deer started running. A fright on the run may send it further, but isn't another bolt.
 - Dawn lists the first six intervals of a longer pattern, beginning with the one that's due next.
 - Each night has new deer that remember nothing. The best count is kept until the player quits, and nothing is saved.

@@ -45,6 +45,7 @@ pub type Deer {
   pub readonly ear: Ear,
   pub readonly paces: Size = woods_paces,  // from that tube's stone
   pub readonly activity: Activity = :walking(0),
+  pub readonly flights: Size = 0,  // how many times it has started running
 }
 
 pub fn Deer.new(kind: Kind, tube: Tube) -> Deer { Deer { kind, tube, ear: Ear.new(kind.memory) } }
@@ -107,7 +108,7 @@ pub proof fn nearer_and_less_expected_is_no_less_frightening(worse: Encounter, m
 // Reacts to a clack. Its prediction stands until it learns from that clack.
 pub fn Deer.react(edit self, clacking: Tube, now: Size) -> Reaction {
   claim result == reaction_to((old self).fright_from(clacking, now))
-  claim identical(self, Deer { ..old self, activity: @activity })
+  claim identical(self, Deer { ..old self, activity: @activity, flights: @flights })
 
   // It does as that reaction says, for as long as this fright or what's left of an earlier one.
   spec fright_felt = (old self).fright_from(clacking, now)
@@ -153,6 +154,7 @@ pub fn Deer.react(edit self, clacking: Tube, now: Size) -> Reaction {
 
   felt = @fright_from(clacking, now)
   reaction = reaction_to(felt)
+  if reaction is :bolts and @activity is not :fleeing(_) { @flights += 1 }
 
   // Each point of fright is a tick of standing still, or a pace of flight. A second clack never
   // cuts short what the first one began.

@@ -62,11 +62,11 @@ fn draw_deer(edit frame: Frame, tonight: Night, index: Size) {
 }
 
 fn record(tonight: Night, index: Size) -> Text {
-  eaten = bed.plants - tonight.bed_by(tonight.herd[index].tube).standing()
+  visitor = tonight.herd[index]
+  eaten = bed.plants - tonight.bed_by(visitor.tube).standing()
   heard = tonight.clacks.filter_map(clack => clack.impressions.get(index))
   foreseen = heard.count(impression => impression.was_foreseen())
-  bolts = heard.count(impression => impression.reaction is :bolts)
-  "Ate {eaten.with_noun("plant", "plants")}, bolted {bolts.with_noun("time", "times")}, "
+  "Ate {eaten.with_noun("plant", "plants")}, bolted {visitor.flights.with_noun("time", "times")}, "
     + "and saw {foreseen} of {heard.size} clacks coming."
 }
 

@@ -70,19 +70,19 @@ test "each deer reports what it ate, and what it made of the clacks since it cam
   tonight = restless_night(each(0, 1, 2, 3, 4, 5, 6, 7, 8, 9, 316, 878))
   for i, report in reports(tonight) {
     visitor = tonight.herd[i]
-    var ear = rhythm.Ear.new(visitor.kind.memory), heard = 0, foreseen = 0, bolts = 0
+    var ear = rhythm.Ear.new(visitor.kind.memory), heard = 0, foreseen = 0
     var prediction: Size? = none
     for clack in tonight.clacks.last_items(visitor.ear.intervals.size + 1) {
       heard += 1
       if ear.last_clack != clack.tick { prediction = ear.prediction() }
       if prediction is some(tick) and (clack.tick - tick).abs() <= 6 { foreseen += 1 }
-      if clack.impressions[i].reaction is :bolts { bolts += 1 }
       ear.hear(clack.tick)
     }
 
     eaten = (960 - tonight.beds[Int(visitor.tube)].bites_left) / 160
     expect report[0].starts_with(visitor.kind.title)
-    expect report[2].words().filter_map(word => word.to_int()) == [eaten, bolts, foreseen, heard]
+    expect report[2].words().filter_map(word => word.to_int())
+      == [eaten, visitor.flights, foreseen, heard]
   }
 }
 
