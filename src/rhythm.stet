@@ -1,4 +1,5 @@
 // What a deer makes of the clacks that it has heard, and when it expects the next.
+import ./ticks { per_second }
 
 // A deer can't tell apart two times that differ by this many ticks or fewer. It's wide enough that
 // a beat which a player keeps by hand counts as regular.
@@ -77,10 +78,10 @@ fn best_period(intervals: [Size]) -> Size? {
   best
 }
 
-// The last `length` intervals sound like the `length` before them.
+// The last `length` intervals are each within 0.3 seconds of the one `length` places earlier.
 spec fn ends_twice_over(intervals: [Size], length: Int) -> Bool {
   1 <= length <= intervals.size / 2 and every i in intervals.size - length..intervals.size {
-    (intervals[i] - intervals[i - length]).abs() <= slack
+    (intervals[i] - intervals[i - length]).abs() <= 3 * per_second / 10
   }
 }
 
