@@ -1,4 +1,5 @@
 import random
+import ./helpers { style_at }
 import ./layout { Channel, Tube }
 import ./night
 
@@ -249,6 +250,24 @@ test "each tube shows its own water, and has its mouth down from its tip until i
   expect screen.char_at(column, row + 1) == '█' and screen.char_at(column, row - 1) != '█'
   for _ in 0..10 { screen.game.step() }
   expect screen.char_at(column, row - 1) == '█' and screen.char_at(column, row + 1) != '█'
+}
+
+test "the water in a tube is colored from the closed end, a column for each tenth that it holds" {
+  tube = each(Tube.all)
+  var screen = Screen.new()
+  if tube.side is :right { screen.press("s") }
+  if tube is :lower_left | :lower_right { screen.press("ad") }
+  while not screen.game.tonight.works.bamboo(tube).is_tipped() {
+    frame = picture(screen.game)
+    tenths = 10 * screen.game.tonight.works.bamboo(tube).water / tube.capacity
+    for along, down in [1, 1, 0, 0, 0, 0, -1, -1, -1, -1] {
+      style =
+        style_at(frame, tube.stone().column - along * tube.side.outward, tube.mouth.row + down)
+      expect style == if along < tenths { ink.water } else { ink.bamboo }
+    }
+
+    screen.game.step()
+  }
 }
 
 test "two clacks at once are both shown, each under its own stone" {
