@@ -4,7 +4,7 @@
 - The spec has a tube tip and then fall back with a clack, but doesn't say what becomes of water that reaches it in between. Here it runs straight through, into the channel beneath.
 - The spec doesn't say how a clack strikes a deer that has no prediction yet. Here every clack surprises it fully until it has heard two.
 - The spec has deer learn any regular rhythm, but one rhythm can be part of another, as when three quick clacks have twice been followed by a pause. Here the deer expects the longer one, so a fourth quick clack surprises it, though that only keeps up a beat.
-- The spec says that tubes must be tripped at surprising moments, but not how badly a player who never looks should do. Here the best drumming on the keys comes within three plants of choosing the moment.
+- The spec says that tubes must be tripped at surprising moments, but not how badly a player who never looks should do. Here the best drumming on the keys that's been found saves about 17.5 plants, against 18.6 for choosing the moment, since the deer learn the clacks and not the keys. Is that lead enough for rule 6? Widening it would mean changing the game's balance.
 
 ## What must always hold
 1. A tube tips exactly when its water reaches capacity, and each tip ends in one clack.

@@ -40,5 +40,5 @@ The proofs are about the rules, and stop short of the screen and the keys. They 
 - That gates and channels lead where they're drawn, that each tube's channel is the one beneath it, and that deer, plants and stones are drawn where the rules have them.
 - That the water falls into a rhythm when you let go, and how soon that stops working. In 60 simulated nights, no clack disturbed a deer more than 25 seconds after the player let go.
 - What a deer expects when it hears no pattern, when it comes, how fast it walks, and how long it stands or runs after a fright.
-- That timing pays, on average and for the simulated players that were tried. One who picks each moment saves over 18 of the 24 plants, and one who does nothing saves none. Flipping at random saves under 12, but drumming a few keys in turn without looking can save more: about 12 for S, D, A with 2.5 seconds between keys, and nearly 16 for the best that slow/drummers.stet finds among patterns of up to four keys. Another blind player might do better, and so might any of them on a single night.
+- That timing pays, on average and for the simulated players that were tried. One who picks each moment saves over 18 of the 24 plants, and one who does nothing saves none. Flipping at random saves under 12, but drumming a few keys in turn without looking can save more: about 12 for S, D, A with 2.5 seconds between keys, and nearly 16 for the best that slow/drummers.stet finds among patterns of up to four keys. Longer patterns do better still: D, S, A, A, A, D, A, S with 0.45 seconds between keys saves over 17. Another blind player might do better, and so might any of them on a single night.
 - The keys and what's on the screen, including the count and each deer's own guess at dawn. Colors aren't tested, so nor is the water that's drawn inside a tube, though its percentage is.

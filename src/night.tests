@@ -173,10 +173,18 @@ test "flipping gates at random, or feeding the tubes in turn, saves under half" 
   expect saved_in(10, :in_turn(spell)) < 120
 }
 
-test "drumming on the keys can save over half, but stays two plants short of choosing the moment" {
+test "drumming up to four keys can save over half, but stays two plants short of choosing the moment" {
   set_time_limit(120s)
 
   // The first is a leisurely one. The rest are among the best that slow/drummers.stet finds.
   (keys, spell) = each(("SDA", 50), ("ADSA", 8), ("ASSA", 7), ("ASD", 2), ("SDA", 22))
   expect 1200 < saved_in(100, :drumming(keys, spell)) < 1600
+}
+
+test "drumming a longer pattern can come within about a plant of choosing the moment" {
+  set_time_limit(120s)
+
+  // These are the best that a random search found, among patterns of up to twelve keys.
+  (keys, spell) = each(("DSAAADAS", 9), ("ADDSSSSADAA", 5))
+  expect 1700 < saved_in(100, :drumming(keys, spell)) < 1800
 }
