@@ -3,6 +3,7 @@
 ## Open questions
 - The spec has a tube tip and then fall back with a clack, but doesn't say what becomes of water that reaches it in between. Here it runs straight through, into the channel beneath.
 - The spec doesn't say how a clack strikes a deer that has no prediction yet. Here every clack surprises it fully until it has heard two.
+- The spec doesn't say how soon a deer has a new prediction. Here it's at once, so a second clack just after one that it foresaw can startle it, and a far clack just before can spoil a surprise. It could instead keep its prediction for the 0.3 seconds that it can't tell apart.
 - The spec has deer learn any regular rhythm, but one rhythm can be part of another, as when three quick clacks have twice been followed by a pause. Here the deer expects the longer one, so a fourth quick clack surprises it, though that only keeps up a beat.
 - The spec says that tubes must be tripped at surprising moments, but not how badly a player who never looks should do. Here the best drumming on the keys that's been found saves about 17.5 plants, against 18.6 for choosing the moment, since the deer learn the clacks and not the keys. Is that lead enough for rule 6? Widening it would mean changing the game's balance.
 
@@ -17,7 +18,7 @@
 ## Other rules
 - The four deer come in the first 32 seconds, one to each bed. Which goes where, and when, is drawn afresh each night.
 - A deer hears every clack from the time that it comes, even while it's away, and doesn't tell the tubes apart when it learns intervals.
-- Two tubes that clack at the same moment are two clacks with no time between. A deer judges both by the prediction that it had, and the greater fright counts. Any later clack, however soon, meets a new prediction.
+- Two tubes that clack at the same moment are two clacks with no time between. A deer judges both by the prediction that it had, and the greater fright counts.
 - With no pattern to go on, a deer expects the average of the last few intervals: one for the fawn, two for the buck, four for the doe and eight for the stag. Deer with shorter memories walk faster.
 - The spring fills the upper tubes in 2 and 2.5 seconds, and the lower ones in 5 and 5.5. A clack comes half a second after its tip.
 - A deer that flinches stands still for up to two seconds. One that bolts runs further the more frightened it is, and then walks back.

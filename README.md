@@ -30,6 +30,7 @@ The proofs are about the rules, and stop short of the screen and the keys. They 
 - No water is lost or made up. Water that reaches a gate leaves by its open side, and only a flip turns a gate. All that a tube spills enters its own channel, and moves down it a cell at a time.
 - A clack within 0.3 seconds of a deer's prediction doesn't frighten it. One whose stone is nearer to its nose, or that's further from the time it predicted, never frightens it less. That holds between any two deer and tubes, so nothing else counts.
 - A deer in its bed bolts if that bed's tube clacks five seconds or more from its prediction, or before it has one. It ignores any clack from over 42 columns away.
+- Those rules hold when tubes clack together too, since a deer judges each by the prediction that it had before any of them.
 - Whatever a deer heard before, once it has heard two rounds of a rhythm it ignores the next clack, if each interval is within 0.2 seconds of the one a round earlier. Within 0.3 seconds, it flinches at most.
   - The exception is a rhythm that's only the end of a longer pattern, which the deer has also just heard twice over. That can't happen once the rhythm has had its two rounds and as many clacks again as came before it.
 - If a deer guesses a pattern, it has just heard that pattern twice over, to within 0.3 seconds.
@@ -39,6 +40,6 @@ The proofs are about the rules, and stop short of the screen and the keys. They 
 ## What's only tested
 - That gates and channels lead where they're drawn, that each tube's channel is the one beneath it, and that deer, plants and stones are drawn where the rules have them.
 - That the water falls into a rhythm when you let go, and how soon that stops working. In 60 simulated nights, no clack disturbed a deer more than 25 seconds after the player let go.
-- What a deer expects when it hears no pattern, when it comes, how fast it walks, and how long it stands or runs after a fright.
+- What a deer expects when it hears no pattern, when it comes, how fast it walks and eats, that it eats from right beside a plant, and how long it stands or runs after a fright.
 - That timing pays, on average and for the simulated players that were tried. One who picks each moment saves over 18 of the 24 plants, and one who does nothing saves none. Flipping at random saves under 12, but drumming a few keys in turn without looking can save more: about 12 for S, D, A with 2.5 seconds between keys, and nearly 16 for the best that slow/drummers.stet finds among patterns of up to four keys. Longer patterns do better still: D, S, A, A, A, D, A, S with 0.45 seconds between keys saves over 17. Another blind player might do better, and so might any of them on a single night.
-- The keys and what's on the screen, including the count and each deer's own guess at dawn. Colors aren't tested, so nor is the water that's drawn inside a tube, though its percentage is.
+- The keys and what's on the screen, including each deer's remarks, and the count and each deer's own guess and record at dawn. The only colors that are tested are those of the water inside a tube and of the clacks in a lane.
