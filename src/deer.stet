@@ -174,11 +174,7 @@ pub fn Deer.learn(edit self, clacks: [Size]) {
   claim @ear.heard == old @ear.heard + clacks
   claim identical(self, Deer { ..old self, ear: @ear })
 
-  for done, tick in clacks {
-    invariant @ear.heard == old @ear.heard + clacks[..done]
-
-    @ear.hear(tick)
-  }
+  for tick in clacks { @ear.hear(tick) }
 }
 
 // Moves on by one tick.

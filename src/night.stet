@@ -163,17 +163,7 @@ pub fn Night.step(edit self) {
 
   // Clacks come before bites, so that one in the nick of time still saves a plant.
   @clacks += sound_together(edit @herd, @works.step(), @now)
-  for done, edit visitor in @herd {
-    invariant every tube: Tube {
-      @beds[Int(tube)] == (old @beds)[Int(tube)] or any i in 0..done {
-        @herd[i].tube == tube
-          and @herd[i].activity is :grazing
-          and @herd[i].paces == (old @beds)[Int(tube)].edge()
-      }
-    }
-
-    visitor.step(edit @beds[Int(visitor.tube)])
-  }
+  for edit visitor in @herd { visitor.step(edit @beds[Int(visitor.tube)]) }
 }
 
 // None of these clacks comes before another, so the deer react to them all before they learn from
