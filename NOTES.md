@@ -1,11 +1,7 @@
 # Notes
 
 ## Open questions
-- The spec has a tube tip and then fall back with a clack, but doesn't say what becomes of water that reaches it in between. Here it runs straight through, into the channel beneath.
-- The spec doesn't say how a clack strikes a deer that has no prediction yet. Here every clack surprises it fully until it has heard two.
-- The spec doesn't say how soon a deer has a new prediction. Here it's at once, so a second clack just after one that it foresaw can startle it, and a far clack just before can spoil a surprise. It could instead keep its prediction for the 0.3 seconds that it can't tell apart.
-- The spec has deer learn any regular rhythm, but one rhythm can be part of another, as when three quick clacks have twice been followed by a pause. Here the deer expects the longer one, so a fourth quick clack surprises it, though that only keeps up a beat.
-- The spec says that tubes must be tripped at surprising moments, but not how badly a player who never looks should do. Here the best drumming on the keys that's been found saves about 17.5 plants, against 18.6 for choosing the moment, since the deer learn the clacks and not the keys. Is that lead enough for rule 6? Widening it would mean changing the game's balance.
+None.
 
 ## What must always hold
 1. A tube tips exactly when its water reaches capacity, and each tip ends in one clack.
@@ -13,19 +9,45 @@
 3. A clack that a deer predicted doesn't frighten it. A nearer clack, or one further from the predicted time, never frightens it less.
 4. Any regular rhythm soon stops working.
 5. I only lose a plant to a deer that's standing at it, and dawn counts the plants that are left.
-6. Keeping tubes nearly full and choosing my moment saves more plants than doing nothing, or than flipping gates blindly.
+6. Keeping tubes nearly full and choosing my moment saves more plants than doing nothing, or than flipping gates blindly. A lead of about a plant over the best drumming is enough for a single night.
+7. A night's starting plants are exactly its survivors plus those credited to the deer, and nothing grows back during a night.
+8. No bed with plants ever has more than two deer, and a deer only changes beds out of sight.
+9. Choosing my moments wins a season more often than flipping gates blindly does.
 
 ## Other rules
-- The four deer come in the first 32 seconds, one to each bed. Which goes where, and when, is drawn afresh each night.
-- A deer hears every clack from the time that it comes, even while it's away, and doesn't tell the tubes apart when it learns intervals.
-- Two tubes that clack at the same moment are two clacks with no time between. A deer judges both by the prediction that it had, and the greater fright counts.
-- With no pattern to go on, a deer expects the average of the last few intervals: one for the fawn, two for the buck, four for the doe and eight for the stag. Deer with shorter memories walk faster.
+### The season
+- A season is five nights in one garden, and begins with 24 plants and deer that remember nothing. It's won if a plant survives the fifth night. When the last plant goes, dawn comes at once and the season is lost.
+- At each later dusk every surviving plant is whole again, and a bed with one to five plants grows one more. A bare bed stays bare. The water and the gates begin every night alike.
+- One deer takes 8, 7, 6, 5 and 4 seconds to eat a plant, on nights one to five. A plant survives if any of it is left.
+- The best season is the one with the most nights survived, and then the most plants at its last dawn. It's kept until the player quits, and nothing is saved.
+
+### The water
 - The spring fills the upper tubes in 2 and 2.5 seconds, and the lower ones in 5 and 5.5. A clack comes half a second after its tip.
+- Water that reaches a tube between its tip and its clack runs straight through, into the channel beneath.
+
+### What a deer expects
+- A deer hears every clack from the time that it comes, even while it's away, and doesn't tell the tubes apart when it learns intervals.
+- It keeps every interval that it has heard this season, and tonight's follow on from those. The gap between two nights isn't an interval.
+- Its first clack of each night surprises it fully, and so does the next if it knows no interval yet.
+- It has a new prediction as soon as it hears a clack. So a second clack just after one that it foresaw can startle it, and a far clack just before can spoil a surprise.
+- Two tubes that clack at the same moment are two clacks with no time between. A deer judges both by the prediction that it had, and the greater fright counts.
+- When one rhythm is the end of a longer one that it has also heard twice, it expects the longer. So if three quick clacks have twice been followed by a pause, a fourth quick clack surprises it.
+- With no pattern to go on, a deer expects the average of the last few intervals: one for the fawn, two for the buck, four for the doe and eight for the stag. Deer with shorter memories walk faster.
+
+### Where a deer goes
+- The same four deer come in the first 32 seconds of each night, one drawn for each bed. Which goes where, and when, is drawn afresh each night.
 - A deer that flinches stands still for up to two seconds. One that bolts runs further the more frightened it is, and then walks back.
+- A deer whose bed is bare, and that isn't startled, walks out to the woods at its usual pace, facing that way. It hears and reacts as ever.
+- At or past the edge of the woods, and not startled, it takes the bed with the most plants among those that have any and have fewer than two deer. Ties go upper left, upper right, lower left, lower right. It starts in as far from the new stone as it was from the old. If no bed has room, it lies down in the woods.
+- A deer that has yet to come counts for the bed that it was drawn for. If that bed is bare, it chooses as it comes.
+- Two deer at one bed both eat from its outermost plant, which is credited to whichever takes its last bite.
+
+### The screen
+- The screen always shows which night it is. A night waits while the window is too small, and the gates can't be flipped in a pause.
+- Each deer keeps one lane all night, whose arrow and forecast follow its present bed. Two deer at one bed can both be seen, and each has its own caption.
 - The remark over a deer's head is for its strongest reaction in the last 1.2 seconds, and a mark in its lane has the color of its strongest in that quarter of a second.
-- A plant takes eight seconds to eat, and survives if any of it is left. A deer that has eaten its whole bed lies down, and goes for no other.
-- The night runs until dawn even if no plants are left. It waits while the window is too small.
-- The gates can't be flipped in a pause.
+- Dawn counts the survivors out of that dusk's plants, and lists all four deer, even one that hadn't come. A deer's guess draws on the whole season, and its record counts only that night.
 - Dawn counts a bolt each time that a deer started running. A fright on the run may send it further, but isn't another bolt.
 - Dawn lists the first six intervals of a longer pattern, beginning with the one that's due next.
-- Each night has new deer that remember nothing. The best count is kept until the player quits, and nothing is saved.
+- Enter at dawn shows the next dusk's garden, uncovered, with how fast the deer now eat, and waits for Space.
+- A season's last dawn also says whether it was won, and gives each night's count and the best season. Enter there goes to the first dusk of a new season.
