@@ -46,6 +46,7 @@ pub type Deer {
   pub readonly paces: Size = woods_paces,  // from that tube's stone
   pub readonly activity: Activity = :walking(0),
   pub readonly flights: Size = 0,  // how many times it has started running
+  pub readonly eaten: Size = 0,    // how many plants it has taken the last bite of
 }
 
 pub fn Deer.new(kind: Kind, tube: Tube) -> Deer { Deer { kind, tube, ear: Ear.new(kind.memory) } }
@@ -187,6 +188,9 @@ pub fn Deer.step(edit self, edit its_bed: Bed) {
       and @activity is :grazing
       and @paces == old @paces)
 
+  // It's credited with a plant just when that bite is the plant's last.
+  claim @eaten - old @eaten == (old its_bed).standing() - its_bed.standing()
+
   claim if old @is_startled() { @activity is not :grazing } else { not @is_startled() }
   claim if old @is_running() { @activity is :fleeing(_) }
 
@@ -204,7 +208,9 @@ pub fn Deer.step(edit self, edit its_bed: Bed) {
     _ if its_bed.standing() == 0 => @activity = :sated
     else => {
       @activity = :grazing
+      before = its_bed.standing()
       its_bed.bite()
+      if its_bed.standing() < before { @eaten += 1 }
     }
   }
 }

@@ -87,3 +87,11 @@ test "deer with shorter memories walk faster" {
 
   expect every i in 1..waits.size { waits[i - 1] < waits[i] }
 }
+
+test "a deer is credited with a plant when it takes the last bite, and not before" {
+  var (doe, plants) = grazing_doe([])
+  for _ in 0..158 { doe.step(edit plants) }
+  expect doe.eaten == 0 and plants.standing() == 6
+  doe.step(edit plants)
+  expect doe.eaten == 1 and plants.standing() == 5
+}

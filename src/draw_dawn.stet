@@ -1,6 +1,5 @@
 // Draws the report at dawn: the plants that survived, and each deer's best guess at the rhythm.
 import extra/tui { Frame }
-import ./bed
 import ./ink { put_centered }
 import ./layout { at }
 import ./night { Night }
@@ -63,7 +62,7 @@ fn draw_deer(edit frame: Frame, tonight: Night, index: Size) {
 
 fn record(tonight: Night, index: Size) -> Text {
   visitor = tonight.herd[index]
-  eaten = bed.plants - tonight.bed_by(visitor.tube).standing()
+  eaten = visitor.eaten
   heard = tonight.clacks.filter_map(clack => clack.impressions.get(index))
   foreseen = heard.count(impression => impression.was_foreseen())
   "Ate {eaten.with_noun("plant", "plants")}, bolted {visitor.flights.with_noun("time", "times")}, "

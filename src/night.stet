@@ -35,6 +35,8 @@ pub type Night {
   claim @now <= dawn
   // The spring has given a drop for each tick, and every one of them is still somewhere.
   claim @works.all_water() == @now
+  // Each of dusk's plants is either standing or credited to one deer.
+  claim plants_at_dusk == @beds.sum(plants => plants.standing()) + @herd.sum(one => one.eaten)
   claim every visitor in @herd { visitor.paces >= @beds[Int(visitor.tube)].edge() }
   // Each deer has heard every clack since it came, and no others.
   claim every clack in @clacks { clack.impressions.size <= @herd.size }
