@@ -39,5 +39,5 @@ fn main() -> u8 {
     }
   }
 
-  if 3 * best < 2 * nights * night.plants_at_dusk { 0 } else { 1 }
+  if 3 * best < 2 * nights * Night.new(0).plants_at_dusk { 0 } else { 1 }
 }

@@ -1,6 +1,8 @@
+fn full_bed() -> Bed { Bed.new(6, bites_per_plant: 160) }
+
 // A doe that has heard clacks at these ticks, and has just taken her first bite.
 fn grazing_doe(clacks: [Size]) -> (Deer, Bed) {
-  var doe = Deer.new(:doe, :upper_left), plants = Bed.new()
+  var doe = Deer.new(:doe, :upper_left), plants = full_bed()
   doe.learn(clacks)
   while doe.activity is not :grazing { doe.step(edit plants) }
   (doe, plants)
@@ -12,7 +14,7 @@ fn reaction_after(clacks: [Size], clacking: Tube, now: Size) -> Reaction {
 }
 
 test "an undisturbed deer eats each plant from right beside it, and then rests" {
-  var visitor = Deer.new(each(Kind.all), :lower_right), plants = Bed.new()
+  var visitor = Deer.new(each(Kind.all), :lower_right), plants = full_bed()
   for _ in 0..2000 {
     before = plants
     visitor.step(edit plants)
@@ -76,7 +78,7 @@ test "a deer that bolts runs a pace for each point of fright" {
 
 test "deer with shorter memories walk faster" {
   waits = Kind.all.sorted_by(kind => Deer.new(kind, :upper_left).ear.memory).map(kind => {
-    var visitor = Deer.new(kind, :upper_left), plants = Bed.new(), ticks = 0
+    var visitor = Deer.new(kind, :upper_left), plants = full_bed(), ticks = 0
     while visitor.activity is not :grazing {
       visitor.step(edit plants)
       ticks += 1

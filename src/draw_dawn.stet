@@ -29,13 +29,19 @@ table verdict(plants: Size) -> Str {
 pub fn draw(edit frame: Frame, tonight: Night, best: Size?) {
   draw_sunrise(edit frame)
   plants = tonight.surviving_plants()
-  put_centered(edit frame, middle_column, 5, headline(plants, best), ink.bright)
+  put_centered(
+    edit frame,
+    middle_column,
+    5,
+    headline(plants, tonight.plants_at_dusk, best),
+    ink.bright,
+  )
   put_centered(edit frame, middle_column, 6, verdict(plants), ink.plain)
   for i in 0..tonight.herd.size { draw_deer(edit frame, tonight, i) }
 }
 
-fn headline(plants: Size, best: Size?) -> Text {
-  count = "{plants} of {night.plants_at_dusk} plants survived the night"
+fn headline(plants: Size, at_dusk: Size, best: Size?) -> Text {
+  count = "{plants} of {at_dusk} plants survived the night"
   earlier = best else return count
   if plants > earlier { "{count}, your best yet" } else { "{count} (your best is {earlier})" }
 }

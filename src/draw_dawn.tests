@@ -27,9 +27,9 @@ test "a strip has room for any interval, even for clacks that came all at once" 
 }
 
 test "the count is set beside the best of the earlier nights, and a tie doesn't beat it" {
-  expect headline(9, none) == "9 of 24 plants survived the night"
-  expect headline(9, 8) == "9 of 24 plants survived the night, your best yet"
-  expect headline(9, 9) == "9 of 24 plants survived the night (your best is 9)"
+  expect headline(9, 24, none) == "9 of 24 plants survived the night"
+  expect headline(9, 24, 8) == "9 of 24 plants survived the night, your best yet"
+  expect headline(9, 24, 9) == "9 of 24 plants survived the night (your best is 9)"
 }
 
 // The gates are flipped at uneven times until dawn, so that there's no pattern to hear.

@@ -27,8 +27,9 @@ const instructions: List<Text> = [
 ]
 
 pub fn draw(edit frame: Frame, game: Game) {
-  frame.put(1, 0, "{game.tonight.surviving_plants()} of {night.plants_at_dusk} plants", ink.leaf)
-  draw_moon(edit frame, game.tonight.now)
+  tonight = game.tonight
+  frame.put(1, 0, "{tonight.surviving_plants()} of {tonight.plants_at_dusk} plants", ink.leaf)
+  draw_moon(edit frame, tonight.now)
   help = keys(game.phase)
   frame.put(frame.columns - 1 - help.size, 0, help, ink.plain)
 

@@ -1,4 +1,5 @@
-// One game: a night in the garden, from dusk to dawn.
+// One night in the garden, from dusk to dawn, and what it leaves for the next.
+import arrays
 import random
 import ./bed { Bed }
 import ./deer { Deer, Kind, Reaction }
@@ -9,7 +10,21 @@ import ./ticks
 import ./waterworks { Waterworks }
 
 pub const dawn = 120 * ticks.per_second
-pub const plants_at_dusk = Tube.all.size * bed.plants
+
+// Which night of the season it is.
+pub const per_season = 5
+pub type Number = Int where 1 <= it <= per_season
+
+// How long one deer takes to eat a plant.
+pub table seconds_per_plant(number: Number) -> Size {
+  1    => 8
+  2    => 7
+  3    => 6
+  4    => 5
+  else => 4
+}
+
+fn bites_per_plant(number: Number) -> Size { seconds_per_plant(number) * ticks.per_second }
 
 // Each deer comes at some moment in its own spell of this length.
 const arrival_spell = 8 * ticks.per_second
@@ -25,6 +40,8 @@ pub fn Impression.was_foreseen(self) -> Bool { @missed_by <= rhythm.slack }
 pub data Clack { tick: Size, tube: Tube, impressions: List<Impression> }
 
 pub type Night {
+  pub readonly number: Number,
+  pub readonly plants_at_dusk: Size,
   pub readonly now: Size = 0,
   pub readonly works: Waterworks,
   pub readonly beds: [Bed; 4],
@@ -36,7 +53,7 @@ pub type Night {
   // The spring has given a drop for each tick, and every one of them is still somewhere.
   claim @works.all_water() == @now
   // Each of dusk's plants is either standing or credited to one deer.
-  claim plants_at_dusk == @beds.sum(plants => plants.standing()) + @herd.sum(one => one.eaten)
+  claim @plants_at_dusk == @beds.sum(plants => plants.standing()) + @herd.sum(one => one.eaten)
   claim every visitor in @herd { visitor.paces >= @beds[Int(visitor.tube)].edge() }
   // Each deer has heard every clack since it came, and no others.
   claim every clack in @clacks { clack.impressions.size <= @herd.size }
@@ -47,8 +64,34 @@ spec fn ticks_heard_by(index: Int, clacks: [Clack]) -> [Size] {
   clacks.filter(clack => index < clack.impressions.size).map(clack => clack.tick)
 }
 
-// The seed decides which deer goes for which bed, and when.
+// The first night of a season.
 pub fn Night.new(seed: Int) -> Night {
+  claim result.number == 1 and result.now == 0 and result.plants_at_dusk == 24
+
+  at_dusk(1, [Bed.new(bed.plants, bites_per_plant(1)); 4], seed)
+}
+
+// The night after this one, in the same garden.
+pub fn Night.following(self, seed: Int) -> Night {
+  require @number < per_season
+
+  claim result.number == @number + 1 and result.now == 0
+  claim result.plants_at_dusk == result.surviving_plants()
+
+  // A bed with one to five plants grows one more. Each is whole, and takes 7, 6, 5 or 4 seconds.
+  claim every tube: Tube {
+    survivors = @bed_by(tube).standing()
+    grown = if 1 <= survivors <= 5 { survivors + 1 } else { survivors }
+    result.bed_by(tube).bites_per_plant == (8 - @number) * ticks.per_second
+      and result.bed_by(tube).bites_left == grown * result.bed_by(tube).bites_per_plant
+  }
+
+  number = @number + 1
+  at_dusk(number, arrays.map(@beds, plants => plants.regrown(bites_per_plant(number))), seed)
+}
+
+// The seed decides which deer is drawn for which bed, and when it comes.
+fn at_dusk(number: Number, beds: [Bed; 4], seed: Int) -> Night {
   var rng = random.new(seed), kinds = Kind.all, tubes = Tube.all
   rng.shuffle(edit kinds)
   rng.shuffle(edit tubes)
@@ -58,7 +101,8 @@ pub fn Night.new(seed: Int) -> Night {
     tube: tubes[i],
   })
 
-  Night { works: Waterworks.new(), beds: [Bed.new(); 4], arrivals }
+  plants_at_dusk = beds.sum(plants => plants.standing())
+  Night { number, plants_at_dusk, works: Waterworks.new(), beds, arrivals }
 }
 
 pub fn Night.is_over(self) -> Bool { @now == dawn }
@@ -74,7 +118,8 @@ pub fn Night.flip(edit self, gate: Gate) {
 pub fn Night.surviving_plants(self) -> Size {
   // Every plant that has a bite left counts, in every bed, and no other does.
   claim result == Tube.all.sum(tube => {
-    range_list(0, bed.plants).count(inner => @bed_by(tube).bites_left > inner * bed.bites_per_plant)
+    range_list(0, bed.plants)
+      .count(inner => @bed_by(tube).bites_left > inner * @bed_by(tube).bites_per_plant)
   })
 
   @beds.sum(plants => plants.standing())

@@ -188,3 +188,34 @@ test "drumming a longer pattern can come within about a plant of choosing the mo
   (keys, spell) = each(("DSAAADAS", 9), ("ADDSSSSADAA", 5))
   expect 1700 < saved_in(100, :drumming(keys, spell)) < 1800
 }
+
+// The dusk of any night, with this many plants in each bed.
+pub fn dusk_with(number: Number, plants: [Size; 4], seed: Int) -> Night {
+  at_dusk(number, arrays.map(plants, count => Bed.new(count, bites_per_plant(number))), seed)
+}
+
+fn Night.plants_by_bed(self) -> List<Size> { @beds.map(plants => plants.standing()) }
+
+test "at the next dusk the plants are whole, and a bed that's neither bare nor full has one more" {
+  var night = dusk_with(1, [6, 3, 1, 0], seed: 1)
+  night.flip(:middle)
+  for _ in 0..30 { night.step() }
+  for _ in 0..80 { night.beds[1].bite() }
+  next = night.following(seed: 2)
+  expect next.number == 2 and next.plants_by_bed() == [6, 4, 2, 0] and next.plants_at_dusk == 12
+  expect every number in 1..=4 { next.beds[1].plant(number) is :whole }
+  expect next.now == 0 and next.works == Night.new(1).works
+  expect next.following(seed: 3).plants_by_bed() == [6, 5, 3, 0]
+}
+
+test "one deer takes 8, 7, 6, 5 and 4 seconds to eat a plant, on nights one to five" {
+  (number, seconds) = each((1, 8), (2, 7), (3, 6), (4, 5), (5, 4))
+  var night = Night.new(1), grazed = 0
+  for seed in 1..number { night = night.following(seed) }
+  while night.herd.first()?.eaten != 1 {
+    night.step()
+    if night.herd.first()?.activity == :grazing { grazed += 1 }
+  }
+
+  expect grazed == 20 * seconds and night.bed_by(night.herd[0].tube).standing() == 5
+}
