@@ -49,7 +49,10 @@ pub type Deer {
   pub readonly eaten: Size = 0,    // how many plants it has taken the last bite of
 }
 
-pub fn Deer.new(kind: Kind, tube: Tube) -> Deer { Deer { kind, tube, ear: Ear.new(kind.memory) } }
+// `remembered` is the intervals that it heard on earlier nights.
+pub fn Deer.new(kind: Kind, tube: Tube, remembered: [Size] = []) -> Deer {
+  Deer { kind, tube, ear: Ear.new(kind.memory, remembered) }
+}
 
 pub fn Deer.nose(self) -> Point { @tube.path(@paces) }
 
@@ -172,7 +175,7 @@ pub fn Deer.react(edit self, clacking: Tube, now: Size) -> Reaction {
 
 // Learns from clacks at these ticks.
 pub fn Deer.learn(edit self, clacks: [Size]) {
-  claim @ear.heard == old @ear.heard + clacks
+  claim @ear.heard == old @ear.heard + clacks and @ear.remembered == old @ear.remembered
   claim identical(self, Deer { ..old self, ear: @ear })
 
   for tick in clacks { @ear.hear(tick) }

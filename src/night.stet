@@ -29,7 +29,9 @@ fn bites_per_plant(number: Number) -> Size { seconds_per_plant(number) * ticks.p
 // Each deer comes at some moment in its own spell of this length.
 const arrival_spell = 8 * ticks.per_second
 
-type Arrival { tick: Size, kind: Kind, tube: Tube }
+type Arrival { tick: Size, kind: Kind, tube: Tube, remembered: List<Size> }
+
+fn Arrival.visitor(self) -> Deer { Deer.new(@kind, @tube, @remembered) }
 
 // What one deer made of a clack.
 pub data Impression { missed_by: Size, reaction: Reaction }
@@ -47,7 +49,7 @@ pub type Night {
   pub readonly beds: [Bed; 4],
   pub readonly herd: List<Deer> = [],
   pub readonly clacks: List<Clack> = [],
-  arrivals: List<Arrival>,
+  awaited: List<Arrival>,  // the deer that have yet to come, with the soonest first
 }
   claim @now <= dawn
   // The spring has given a drop for each tick, and every one of them is still somewhere.
@@ -68,10 +70,10 @@ spec fn ticks_heard_by(index: Int, clacks: [Clack]) -> [Size] {
 pub fn Night.new(seed: Int) -> Night {
   claim result.number == 1 and result.now == 0 and result.plants_at_dusk == 24
 
-  at_dusk(1, [Bed.new(bed.plants, bites_per_plant(1)); 4], seed)
+  at_dusk(1, [Bed.new(bed.plants, bites_per_plant(1)); 4], veterans: [], seed)
 }
 
-// The night after this one, in the same garden.
+// The night after this one, in the same garden and with the same deer.
 pub fn Night.following(self, seed: Int) -> Night {
   require @number < per_season
 
@@ -87,26 +89,32 @@ pub fn Night.following(self, seed: Int) -> Night {
   }
 
   number = @number + 1
-  at_dusk(number, arrays.map(@beds, plants => plants.regrown(bites_per_plant(number))), seed)
+  beds = arrays.map(@beds, plants => plants.regrown(bites_per_plant(number)))
+  at_dusk(number, beds, veterans: @all_deer(), seed)
 }
 
-// The seed decides which deer is drawn for which bed, and when it comes.
-fn at_dusk(number: Number, beds: [Bed; 4], seed: Int) -> Night {
+// The seed decides which deer is drawn for which bed, and when it comes. `veterans` are the deer
+// as the night before left them.
+fn at_dusk(number: Number, beds: [Bed; 4], veterans: [Deer], seed: Int) -> Night {
   var rng = random.new(seed), kinds = Kind.all, tubes = Tube.all
   rng.shuffle(edit kinds)
   rng.shuffle(edit tubes)
-  arrivals = List.filled_by(kinds.size, i => Arrival {
+  awaited = List.filled_by(kinds.size, i => Arrival {
     tick: i * arrival_spell + rng.between(1, arrival_spell),
     kind: kinds[i],
     tube: tubes[i],
+    remembered: veterans.first_where(one => one.kind == kinds[i])?.ear.intervals else [],
   })
 
   plants_at_dusk = beds.sum(plants => plants.standing())
-  Night { number, plants_at_dusk, works: Waterworks.new(), beds, arrivals }
+  Night { number, plants_at_dusk, works: Waterworks.new(), beds, awaited }
 }
 
 pub fn Night.is_over(self) -> Bool { @now == dawn }
 pub fn Night.bed_by(self, tube: Tube) -> Bed { @beds[Int(tube)] }
+
+// The herd, followed by the deer that have yet to come.
+pub fn Night.all_deer(self) -> List<Deer> { @herd + @awaited.map(arrival => arrival.visitor()) }
 
 pub fn Night.flip(edit self, gate: Gate) {
   claim identical(self, Night { ..old self, works: @works })
@@ -204,9 +212,7 @@ pub fn Night.step(edit self) {
 
   if @is_over() { return }
   @now += 1
-  for arrival in @arrivals {
-    if arrival.tick == @now { @herd.push(Deer.new(arrival.kind, arrival.tube)) }
-  }
+  if @awaited.first()?.tick == @now { @herd.push(@awaited.remove(0).visitor()) }
 
   // Clacks come before bites, so that one in the nick of time still saves a plant.
   @clacks += sound_together(edit @herd, @works.step(), @now)

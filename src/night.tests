@@ -191,7 +191,8 @@ test "drumming a longer pattern can come within about a plant of choosing the mo
 
 // The dusk of any night, with this many plants in each bed.
 pub fn dusk_with(number: Number, plants: [Size; 4], seed: Int) -> Night {
-  at_dusk(number, arrays.map(plants, count => Bed.new(count, bites_per_plant(number))), seed)
+  beds = arrays.map(plants, count => Bed.new(count, bites_per_plant(number)))
+  at_dusk(number, beds, veterans: [], seed)
 }
 
 fn Night.plants_by_bed(self) -> List<Size> { @beds.map(plants => plants.standing()) }
@@ -218,4 +219,49 @@ test "one deer takes 8, 7, 6, 5 and 4 seconds to eat a plant, on nights one to f
   }
 
   expect grazed == 20 * seconds and night.bed_by(night.herd[0].tube).standing() == 5
+}
+
+test "a deer is surprised by a night's first clack, and then expects the rhythm that it remembers" {
+  var first = played_until(640, seed: 1, flips: [])
+  kind = each(Kind.all)
+  for edit visitor in first.herd {
+    visitor = Deer.new(visitor.kind, visitor.tube)
+    if visitor.kind == kind { visitor.learn(List.filled_by(10, i => Size(700 + 60 * i))) }
+  }
+
+  (night, is_same_season) = each((first.following(seed: 2), true), (Night.new(2), false))
+  var herd = night.all_deer()
+  early = sound_together(edit herd, [:upper_left], 400)[0]
+  late = sound_together(edit herd, [:upper_left], 460)[0]
+  for i, visitor in herd {
+    expect early.impressions[i].missed_by == 100
+    if is_same_season and visitor.kind == kind {
+      expect late.impressions[i] == Impression { missed_by: 0, reaction: :ignores }
+      expect visitor.ear.intervals == List.filled(10, Size(60))
+    } else {
+      expect late.impressions[i].missed_by == 100
+    }
+  }
+}
+
+test "each deer keeps the intervals of the whole season, and none between nights" (seed: Int) {
+  var night = Night.new(seed), rng = random.new(seed), expected = Map<Kind, List<Size>>()
+  loop {
+    // Some of these nights are left before every deer has come.
+    for _ in 0..rng.below(1000) {
+      if rng.below(20) == 0 { night.flip(Gate.all[rng.below(3)]) }
+      night.step()
+    }
+
+    expect Kind.all.all(kind => night.all_deer().count(visitor => visitor.kind == kind) == 1)
+    for i, visitor in night.all_deer() {
+      heard = night.clacks.filter(clack => clack.impressions.size > i)
+      edit intervals = expected.get_or_insert(visitor.kind, [])
+      for n in 1..heard.size { intervals.push(heard[n].tick - heard[n - 1].tick) }
+      expect visitor.ear.intervals == intervals
+    }
+
+    if night.number == 5 { return }
+    night = night.following(rng.below(1000))
+  }
 }

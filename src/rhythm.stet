@@ -167,18 +167,26 @@ pub fn guess(intervals: [Size], memory: Size) -> Guess? {
 
 pub type Ear {
   pub readonly memory: Size,
-  pub readonly last_clack: Size? = none,
-  pub readonly intervals: List<Size> = [],
-  pub readonly heard: ProofOnly<List<Size>> = proof_only([]),  // the tick of each clack
+  pub readonly last_clack: Size? = none,                       // tonight's
+  pub readonly intervals: List<Size>,                          // the whole season's
+  pub readonly remembered: ProofOnly<List<Size>>,              // the intervals of earlier nights
+  pub readonly heard: ProofOnly<List<Size>> = proof_only([]),  // the tick of each clack tonight
 } where memory >= 1
   claim @last_clack == @heard.last()
-  claim @intervals.size == max(@heard.size - 1, 0)
-  claim every i, interval in @intervals { interval == @heard[i + 1] - @heard[i] }
+  // Tonight's intervals follow on from the earlier ones, with nothing for the gap between nights.
+  claim @intervals.size == @remembered.size + max(@heard.size - 1, 0)
+  claim @remembered.is_prefix_of(@intervals)
+  claim every i in 1..@heard.size {
+    @intervals[@remembered.size + i - 1] == @heard[i] - @heard[i - 1]
+  }
 
-pub fn Ear.new(memory: Size) -> Ear { Ear { memory } }
+// It has heard nothing yet tonight, and these intervals on earlier nights.
+pub fn Ear.new(memory: Size, remembered: [Size] = []) -> Ear {
+  Ear { memory, intervals: copy remembered, remembered: proof_only(remembered) }
+}
 
 pub fn Ear.hear(edit self, now: Size) {
-  claim @heard == old @heard + [now]
+  claim @heard == old @heard + [now] and @remembered == old @remembered
   claim @last_clack == now
   claim if old @last_clack is some(last) {
     @intervals == old @intervals + [now - last]
@@ -195,7 +203,8 @@ pub fn Ear.best_guess(self) -> Guess? { guess(@intervals, @memory) }
 
 // The tick at which the next clack is expected.
 pub fn Ear.prediction(self) -> Size? {
-  claim (result is none) == (@heard.size < 2)
+  // It has none for a night's first clack, nor for the second if it remembers no interval.
+  claim (result is none) == (@heard.size == 0 or (@heard.size == 1 and @remembered.size == 0))
 
   (try @last_clack) + (try @best_guess()).next_interval()
 }
