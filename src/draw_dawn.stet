@@ -1,5 +1,6 @@
 // Draws the report at dawn: the plants that survived, and each deer's best guess at the rhythm.
 import extra/tui { Frame }
+import ./deer { Deer }
 import ./ink { put_centered }
 import ./layout { at }
 import ./night { Night }
@@ -37,7 +38,7 @@ pub fn draw(edit frame: Frame, tonight: Night, best: Size?) {
     ink.bright,
   )
   put_centered(edit frame, middle_column, 6, verdict(plants), ink.plain)
-  for i in 0..tonight.herd.size { draw_deer(edit frame, tonight, i) }
+  for i, visitor in tonight.all_deer() { draw_deer(edit frame, tonight, visitor, i) }
 }
 
 fn headline(plants: Size, at_dusk: Size, best: Size?) -> Text {
@@ -53,8 +54,7 @@ fn draw_sunrise(edit frame: Frame) {
   }
 }
 
-fn draw_deer(edit frame: Frame, tonight: Night, index: Size) {
-  visitor = tonight.herd[index]
+fn draw_deer(edit frame: Frame, tonight: Night, visitor: Deer, index: Size) {
   top = first_deer_row + index * rows_per_deer
   coat = ink.coat(visitor.kind)
   portrait = sprites.of_deer(visitor, tonight.now)
@@ -67,7 +67,7 @@ fn draw_deer(edit frame: Frame, tonight: Night, index: Size) {
 }
 
 fn record(tonight: Night, index: Size) -> Text {
-  visitor = tonight.herd[index]
+  visitor = tonight.herd.get(index) else return "Hadn't come yet, and ate nothing."
   eaten = visitor.eaten
   heard = tonight.clacks.filter_map(clack => clack.impressions.get(index))
   foreseen = heard.count(impression => impression.was_foreseen())

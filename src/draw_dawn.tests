@@ -1,4 +1,5 @@
 import random
+import ./deer { Kind }
 import ./helpers { played_until }
 import ./layout { Gate }
 import ./rhythm
@@ -107,4 +108,21 @@ test "each deer is said to have bolted as many times as it was seen to start run
   }
 
   for i, report in reports(tonight) { expect report[2].contains("bolted {flights[i]} time") }
+}
+
+test "dawn lists a deer that hadn't come, with its guess from earlier nights" {
+  var first = Night.new(1)
+  while first.now < 1000 { first.step() }
+  dusk = first.following(seed: 2)
+  var plants: [Size; 4] = [0; 4]
+  plants[Int(dusk.all_deer()[0].tube)] = 1
+  var tonight = night.with_plants(dusk, plants)
+  while not tonight.is_over() { tonight.step() }
+  expect tonight.herd.size < 4
+  for kind in Kind.all {
+    expect reports(tonight).count(report => report[0].starts_with(kind.title)) == 1
+  }
+
+  expect reports(tonight)[3][0].ends_with("seconds, and again.”")
+  expect reports(tonight)[3][2] == "Hadn't come yet, and ate nothing."
 }

@@ -29,7 +29,7 @@ const instructions: List<Text> = [
 pub fn draw(edit frame: Frame, game: Game) {
   tonight = game.tonight
   frame.put(1, 0, "{tonight.surviving_plants()} of {tonight.plants_at_dusk} plants", ink.leaf)
-  draw_moon(edit frame, tonight.now)
+  draw_moon(edit frame, if tonight.is_over() { night.dawn } else { tonight.now })
   help = keys(game.phase)
   frame.put(frame.columns - 1 - help.size, 0, help, ink.plain)
 

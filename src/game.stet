@@ -62,10 +62,14 @@ pub fn Game.step(edit self) {
   if @tonight.is_over() { @phase = :dawn }
 }
 
-test "dawn comes after two minutes of play" {
+test "dawn comes after two minutes of play, if any plants are left" {
   var game = Game.new(1)
   game.toggle()
-  for _ in 1..2400 { game.step() }
+  for tick in 1..2400 {
+    game.step()
+    if tick % 50 == 0 { game.flip(Gate.all[tick / 50 % 3]) }
+  }
+
   expect game.phase is :playing
   game.step()
   game.toggle()

@@ -41,8 +41,14 @@ test "a whole night is played on the terminal, and dawn comes two minutes after 
   run_as_written()
   (quits_after, sees_dawn) = each((120.5s, false), (121.5s, true))
   Stdin.after(1s, " ")
+
+  // Drumming on the keys saves enough plants that dawn doesn't come early.
+  for i in 1..=260 {
+    Stdin.after(1s + 450ms * i, ["s", "d", "s", "a", "a", "a", "d", "a"][i % 8])
+  }
+
   Stdin.after(quits_after, "q")
-  expect main() == 0 and Stdout.out.contains("The deer got used to it.") == sees_dawn
+  expect main() == 0 and Stdout.out.contains("survived") == sees_dawn
 }
 
 test "the same keys don't bring the same night when the program is run again" {
@@ -57,4 +63,11 @@ test "the same keys don't bring the same night when the program is run again" {
   }
 
   expect drawn[0] != drawn[1]
+}
+
+test "if I touch nothing, dawn comes on the terminal before two minutes are up" {
+  run_as_written()
+  Stdin.after(1s, " ")
+  Stdin.after(120s, "q")
+  expect main() == 0 and Stdout.out.contains("The deer got used to it.")
 }

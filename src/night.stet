@@ -110,7 +110,13 @@ fn at_dusk(number: Number, beds: [Bed; 4], veterans: [Deer], seed: Int) -> Night
   Night { number, plants_at_dusk, works: Waterworks.new(), beds, awaited }
 }
 
-pub fn Night.is_over(self) -> Bool { @now == dawn }
+// Dawn comes at once when the last plant goes.
+pub fn Night.is_over(self) -> Bool {
+  claim result == (@now == 120 * ticks.per_second or @surviving_plants() == 0)
+
+  @now == dawn or @beds.all(plants => plants.is_bare())
+}
+
 pub fn Night.bed_by(self, tube: Tube) -> Bed { @beds[Int(tube)] }
 
 // The herd, followed by the deer that have yet to come.

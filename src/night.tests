@@ -40,8 +40,10 @@ fn cunning_choice(night: Night) -> Tube {
   Tube.all.max_by(tube => tube.capacity - night.works.bamboo(tube).water) else panic("no tubes")
 }
 
-fn play(seed: Int, player: Player) -> Night {
-  var night = Night.new(seed), rng = random.new(seed)
+fn play(seed: Int, player: Player) -> Night { play_from(Night.new(seed), seed, player) }
+
+fn play_from(dusk: Night, seed: Int, player: Player) -> Night {
+  var night = dusk, rng = random.new(seed)
   while not night.is_over() {
     match player {
       :idle(tube) => night.aim_at(tube)
@@ -71,9 +73,11 @@ test "four different deer come in the first 32 seconds, one to each bed" (seed: 
 }
 
 test "if the gates are left alone, the deer get used to it and eat everything" {
-  night = play(each(0..5), :idle(each(Tube.all)))
+  (seed, player) = (each(0..5), Player.idle(each(Tube.all)))
+  expect play(seed, player).surviving_plants() == 0
+  night = play_from(with_tough_plants(Night.new(seed)), seed, player)
   late = night.clacks.filter(clack => clack.tick > dawn / 2)
-  expect late.size >= 10 and night.surviving_plants() == 0
+  expect late.size >= 10
   for clack in late {
     expect clack.impressions == List.filled(4, Impression { missed_by: 0, reaction: :ignores })
   }
@@ -81,7 +85,7 @@ test "if the gates are left alone, the deer get used to it and eat everything" {
 
 test "if I flip for a while and then let go, no clack disturbs a deer 25 seconds later" {
   seed = each(0..60)
-  var night = Night.new(seed), rng = random.new(seed)
+  var night = with_tough_plants(Night.new(seed)), rng = random.new(seed)
   (lets_go, spell) = (rng.between(640, 1400), rng.between(5, 80))
   while not night.is_over() {
     // Half of these players flip at random, and half have a rhythm of their own to unlearn.
@@ -189,16 +193,21 @@ test "drumming a longer pattern can come within about a plant of choosing the mo
   expect 1700 < saved_in(100, :drumming(keys, spell)) < 1800
 }
 
-// The dusk of any night, with this many plants in each bed.
-pub fn dusk_with(number: Number, plants: [Size; 4], seed: Int) -> Night {
-  beds = arrays.map(plants, count => Bed.new(count, bites_per_plant(number)))
-  at_dusk(number, beds, veterans: [], seed)
+// The same dusk, but with this many plants in each bed.
+pub fn with_plants(dusk: Night, plants: [Size; 4]) -> Night {
+  beds = arrays.map(plants, count => Bed.new(count, bites_per_plant(dusk.number)))
+  Night { ..dusk, beds, plants_at_dusk: plants.sum() }
+}
+
+// The same dusk, but with plants so tough that the night runs for its whole two minutes.
+pub fn with_tough_plants(dusk: Night) -> Night {
+  Night { ..dusk, beds: [Bed.new(6, bites_per_plant: dawn); 4] }
 }
 
 fn Night.plants_by_bed(self) -> List<Size> { @beds.map(plants => plants.standing()) }
 
 test "at the next dusk the plants are whole, and a bed that's neither bare nor full has one more" {
-  var night = dusk_with(1, [6, 3, 1, 0], seed: 1)
+  var night = with_plants(Night.new(1), [6, 3, 1, 0])
   night.flip(:middle)
   for _ in 0..30 { night.step() }
   for _ in 0..80 { night.beds[1].bite() }
@@ -264,4 +273,16 @@ test "each deer keeps the intervals of the whole season, and none between nights
     if night.number == 5 { return }
     night = night.following(rng.below(1000))
   }
+}
+
+test "dawn comes in the tick that the last plant goes, and then nothing moves" {
+  var night = Night.new(each(0..5))
+  while night.surviving_plants() > 0 {
+    expect not night.is_over()
+    night.step()
+  }
+
+  ended = night.now
+  night.step()
+  expect night.is_over() and night.now == ended and ended < dawn
 }

@@ -163,13 +163,15 @@ test "the top line counts the plants, and the moon tells the time" {
 
 test "after a night of leaving the gates alone, nothing is left and every deer knows the rhythm" {
   var screen = Screen.new()
-  for _ in 1..night.dawn { screen.game.step() }
+  while screen.game.tonight.beds.sum(plants => plants.bites_left) > 1 { screen.game.step() }
   expect not screen.text().contains("survived")
   screen.wait(1)
   report = screen.text()
+  expect screen.game.tonight.now < night.dawn and report.contains("·☾ dawn")
   expect report.contains("0 of 24 plants survived") and report.count("Ate 6 plants") == 4
 
-  // The last three clacks were at 2308, 2322 and 2358, so the long interval is due next.
+  // The long interval is due next.
+  expect screen.game.tonight.clacks.last_items(3).map(clack => clack.tick) == [1708, 1722, 1758]
   for name in ["Fawn", "Buck", "Doe", "Stag"] {
     expect report.contains("{name}: “2.5, 0.7, 1.8 seconds, and again.”")
   }
