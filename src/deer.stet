@@ -1,4 +1,5 @@
-// One deer, which walks from the woods to its bed, grazes there, and reacts to clacks.
+// One deer, which walks from the woods to its bed, grazes there, and reacts to clacks. When that
+// bed is bare, it walks back to the woods.
 import ./bed { Bed }
 import ./fright { Percent }
 import ./layout { Point, Tube }
@@ -37,11 +38,12 @@ pub type Activity =
   | grazing
   | frozen(ticks: Size)
   | fleeing(paces: Size)
-  | sated
+  | resting  // in the woods, as no bed has room
 
 pub type Deer {
   pub readonly kind: Kind,
-  pub readonly tube: Tube,  // the one beside its bed
+  pub readonly drawn_for: Tube,  // the one beside the bed that it was given at dusk
+  pub readonly tube: Tube,       // the one beside its present bed
   pub readonly ear: Ear,
   pub readonly paces: Size = woods_paces,  // from that tube's stone
   pub readonly activity: Activity = :walking(0),
@@ -51,12 +53,19 @@ pub type Deer {
 
 // `remembered` is the intervals that it heard on earlier nights.
 pub fn Deer.new(kind: Kind, tube: Tube, remembered: [Size] = []) -> Deer {
-  Deer { kind, tube, ear: Ear.new(kind.memory, remembered) }
+  Deer { kind, drawn_for: tube, tube, ear: Ear.new(kind.memory, remembered) }
 }
 
 pub fn Deer.nose(self) -> Point { @tube.path(@paces) }
 
-pub spec fn Deer.is_startled(self) -> Bool { @activity is :frozen(_) | :fleeing(_) }
+pub fn Deer.is_in_the_woods(self) -> Bool {
+  // Then its nose is off the screen's 79 columns, and the rest of it is further out.
+  claim result == not (0 <= @nose().column < 79)
+
+  @paces >= woods_paces
+}
+
+pub fn Deer.is_startled(self) -> Bool { @activity is :frozen(_) | :fleeing(_) }
 
 // It will still be fleeing after its next step.
 pub spec fn Deer.is_running(self) -> Bool { @activity is :fleeing(paces) and paces > 1 }
@@ -206,9 +215,10 @@ pub fn Deer.step(edit self, edit its_bed: Bed) {
       @paces += 1
       @activity = if paces > 1 { :fleeing(paces - 1) } else { :walking(0) }
     }
-    :walking(ticks) if @paces > its_bed.edge() => @walk(ticks + 1)
-    _ if @paces > its_bed.edge() => @activity = :walking(0)
-    _ if its_bed.standing() == 0 => @activity = :sated
+    _ if its_bed.is_bare() and @is_in_the_woods() => {}
+    :walking(ticks) if its_bed.is_bare() => @walk(ticks + 1, outward: 1)
+    :walking(ticks) if @paces > its_bed.edge() => @walk(ticks + 1, outward: -1)
+    _ if its_bed.is_bare() or @paces > its_bed.edge() => @activity = :walking(0)
     else => {
       @activity = :grazing
       before = its_bed.standing()
@@ -218,7 +228,15 @@ pub fn Deer.step(edit self, edit its_bed: Bed) {
   }
 }
 
-fn Deer.walk(edit self, ticks: Size) {
-  if ticks == @kind.ticks_per_pace { @paces -= 1 }
+fn Deer.walk(edit self, ticks: Size, outward: Int) {
+  if ticks == @kind.ticks_per_pace { @paces += outward }
   @activity = :walking(ticks % @kind.ticks_per_pace)
+}
+
+// Starts in toward the bed by this tube, or lies down if there's none to go to.
+pub fn Deer.go_to(edit self, choice: Tube?) {
+  proved require @is_in_the_woods() and not @is_startled()
+
+  @tube = choice else @tube
+  @activity = if choice is none { :resting } else { :walking(0) }
 }

@@ -13,7 +13,7 @@ fn reaction_after(clacks: [Size], clacking: Tube, now: Size) -> Reaction {
   doe.react(clacking, now)
 }
 
-test "an undisturbed deer eats each plant from right beside it, and then rests" {
+test "an undisturbed deer eats each plant from right beside it, and then goes back to the woods" {
   var visitor = Deer.new(each(Kind.all), :lower_right), plants = full_bed()
   for _ in 0..2000 {
     before = plants
@@ -21,7 +21,7 @@ test "an undisturbed deer eats each plant from right beside it, and then rests" 
     if plants != before { expect visitor.paces == 2 * before.standing() + 1 }
   }
 
-  expect plants.standing() == 0 and visitor.activity is :sated
+  expect plants.standing() == 0 and visitor.paces == 26
 }
 
 test "the further a clack is from the beat, early or late, the stronger the reaction" {
@@ -96,4 +96,24 @@ test "a deer is credited with a plant when it takes the last bite, and not befor
   expect doe.eaten == 0 and plants.standing() == 6
   doe.step(edit plants)
   expect doe.eaten == 1 and plants.standing() == 5
+}
+
+test "a deer walks out from a bare bed at the pace that it walked in, once it's calm" {
+  var visitor = Deer.new(each(Kind.all), :upper_left), plants = Bed.new(1, bites_per_plant: 1)
+  var ticks_in = 0, ticks_out = 0
+  while visitor.paces > 3 {
+    visitor.step(edit plants)
+    ticks_in += 1
+  }
+
+  visitor.step(edit plants)
+  expect plants.is_bare() and visitor.react(:upper_right, 0) is :flinches
+  while visitor.is_startled() { visitor.step(edit plants) }
+  expect visitor.paces == 3
+  while visitor.paces < 26 {
+    visitor.step(edit plants)
+    ticks_out += 1
+  }
+
+  expect ticks_out == ticks_in
 }

@@ -14,6 +14,8 @@ pub fn draw(edit frame: Frame, tonight: Night) {
   for clack in tonight.clacks { draw_sound(edit frame, clack, tonight.now) }
 
   for i, visitor in tonight.herd {
+    // Or else the last letter of a long remark would show at the edge of the screen.
+    if visitor.is_in_the_woods() { continue }
     recent = tonight.strongest_impression(i, tonight.now + 1 - remark_ticks, remark_ticks)
     if recent is some(impression) { draw_remark(edit frame, visitor, impression) }
   }

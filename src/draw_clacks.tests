@@ -49,3 +49,15 @@ test "each deer shows its strongest reaction of the last 1.2 seconds, and nothin
     }
   }
 }
+
+test "nothing shows of the remarks of a deer that's lying in the woods" {
+  dusk = night.with_plants(Night.new(1), [0, 0, 0, 6])
+  var tonight = night.with_draw(dusk, [:upper_right, :lower_left, :upper_left, :lower_right])
+  while not tonight.is_over() {
+    tonight.step()
+    expect drawn(tonight).lines()[4].is_blank()
+  }
+
+  expect tonight.herd[2].paces == 26
+  expect tonight.clacks.any(clack => clack.impressions.get(2)?.missed_by == 0)
+}

@@ -80,11 +80,13 @@ test "each deer reports what it ate, and what it made of the clacks since it cam
       ear.hear(clack.tick)
     }
 
-    eaten = (960 - tonight.beds[Int(visitor.tube)].bites_left) / 160
     expect report[0].starts_with(visitor.kind.title)
     expect report[2].words().filter_map(word => word.to_int())
-      == [eaten, visitor.flights, foreseen, heard]
+      == [visitor.eaten, visitor.flights, foreseen, heard]
   }
+
+  expect tonight.herd.sum(visitor => visitor.eaten)
+    == tonight.beds.sum(plants => (960 - plants.bites_left) / 160)
 }
 
 test "a deer that two quick clacks put to one flight is said to have bolted once" {

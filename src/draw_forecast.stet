@@ -40,6 +40,7 @@ pub fn draw(edit frame: Frame, tonight: Night) {
   }
 }
 
+// A deer keeps the lane of the bed that it was drawn for, wherever it goes.
 fn lane_row(tube: Tube) -> Int { legend_row + 1 + Int(tube) }
 
 // What it would do, from where it stands, if the tube by its bed clacked at that tick.
@@ -57,7 +58,7 @@ fn draw_legend(edit frame: Frame) {
 // The lane's verdict on the present moment goes under the bed, where the player is looking.
 fn draw_caption(edit frame: Frame, visitor: Deer, now: Size) {
   reaction = forecast(visitor, now)
-  (state, style) = if visitor.paces >= deer.woods_paces {
+  (state, style) = if visitor.is_in_the_woods() {
     ("is away", ink.faint)
   } else {
     ("would {verb(reaction)}", ink.mood(reaction))
@@ -69,7 +70,7 @@ fn draw_caption(edit frame: Frame, visitor: Deer, now: Size) {
 
 fn draw_lane(edit frame: Frame, tonight: Night, index: Size) {
   visitor = tonight.herd[index]
-  row = lane_row(visitor.tube)
+  row = lane_row(visitor.drawn_for)
   frame.put(1, row, "{arrow(visitor.tube)} {visitor.kind.title}", ink.coat(visitor.kind))
 
   for ahead in 1..=last_column - now_column {

@@ -107,3 +107,21 @@ test "each mark has the color of its deer's strongest reaction to the clacks in 
     }
   }
 }
+
+test "a deer's lane stays in its row when it moves on, and its arrow and forecast follow it" {
+  var tonight = night.with_herd([:upper_left, :upper_left, :lower_left, :upper_right], [5, 3, 0, 0])
+  (row, name) = (20 + Int(tonight.herd[2].drawn_for), tonight.herd[2].kind.title)
+  expect drawn(tonight)[row].starts_with(" ↙ {name}")
+  while tonight.herd[2].activity is not :grazing or tonight.herd[2].tube is :lower_left {
+    tonight.step()
+  }
+
+  expect drawn(tonight)[row].starts_with(" ↗ {name}") and drawn(tonight)[row].ends_with("▆")
+}
+
+test "two deer at one bed have a lane each, and both point to it" {
+  var tonight = night.second_night(seed: 1)
+  while tonight.herd.size < 2 { tonight.step() }
+  expect drawn(tonight)[23].starts_with(" ↖ {tonight.herd[0].kind.title}")
+  expect drawn(tonight)[20].starts_with(" ↖ {tonight.herd[1].kind.title}")
+}

@@ -11,7 +11,7 @@ pub fn draw(edit frame: Frame, tonight: Night) {
   sprites.draw(edit frame, sprites.pine_bough, at(17, 4), :left, ink.moss)
   sprites.draw(edit frame, sprites.pine_bough, at(61, 4), :right, ink.moss)
   for tube in Tube.all { draw_bed(edit frame, tube, tonight.bed_by(tube)) }
-  for visitor in tonight.herd { draw_deer(edit frame, visitor, tonight.now) }
+  for visitor in tonight.herd { draw_deer(edit frame, visitor, tonight) }
 }
 
 fn draw_bed(edit frame: Frame, tube: Tube, plants: Bed) {
@@ -30,10 +30,18 @@ fn draw_bed(edit frame: Frame, tube: Tube, plants: Bed) {
   }
 }
 
-fn draw_deer(edit frame: Frame, visitor: Deer, now: Size) {
-  sprite = sprites.of_deer(visitor, now)
+fn faces_the_woods(visitor: Deer, its_bed: Bed) -> Bool {
+  match visitor.activity {
+    :fleeing(_) => true
+    :grazing => false
+    :walking(_) | :frozen(_) | :resting => its_bed.is_bare()
+  }
+}
+
+fn draw_deer(edit frame: Frame, visitor: Deer, tonight: Night) {
+  sprite = sprites.of_deer(visitor, tonight.now)
   side = visitor.tube.side
-  if visitor.activity is :fleeing(_) {
+  if faces_the_woods(visitor, tonight.bed_by(visitor.tube)) {
     // It turns on the spot, so its nose is where its tail was.
     nose = visitor.tube.path(visitor.paces + sprite[0].char_count() - 1)
     sprites.draw(edit frame, sprite, nose, side.opposite(), ink.coat(visitor.kind))

@@ -29,6 +29,8 @@ fn bites_per_plant(number: Number) -> Size { seconds_per_plant(number) * ticks.p
 // Each deer comes at some moment in its own spell of this length.
 const arrival_spell = 8 * ticks.per_second
 
+const most_deer_per_bed = 2
+
 type Arrival { tick: Size, kind: Kind, tube: Tube, remembered: List<Size> }
 
 fn Arrival.visitor(self) -> Deer { Deer.new(@kind, @tube, @remembered) }
@@ -57,6 +59,8 @@ pub type Night {
   // Each of dusk's plants is either standing or credited to one deer.
   claim @plants_at_dusk == @beds.sum(plants => plants.standing()) + @herd.sum(one => one.eaten)
   claim every visitor in @herd { visitor.paces >= @beds[Int(visitor.tube)].edge() }
+  // No bed has more than two deer, even counting those that have yet to come.
+  claim every tube: Tube { deer_for(tube, @herd, @awaited) <= 2 }
   // Each deer has heard every clack since it came, and no others.
   claim every clack in @clacks { clack.impressions.size <= @herd.size }
   claim every i, visitor in @herd { visitor.ear.heard == ticks_heard_by(i, @clacks) }
@@ -218,11 +222,43 @@ pub fn Night.step(edit self) {
 
   if @is_over() { return }
   @now += 1
-  if @awaited.first()?.tick == @now { @herd.push(@awaited.remove(0).visitor()) }
+  if @awaited.first()?.tick == @now {
+    @herd.push(@awaited.remove(0).visitor())
+    move_on(edit @herd, @herd.size - 1, @awaited, @beds)
+  }
 
   // Clacks come before bites, so that one in the nick of time still saves a plant.
   @clacks += sound_together(edit @herd, @works.step(), @now)
   for edit visitor in @herd { visitor.step(edit @beds[Int(visitor.tube)]) }
+  for i in 0..@herd.size { move_on(edit @herd, i, @awaited, @beds) }
+}
+
+// A deer that has yet to come counts for the bed that it was drawn for.
+fn deer_for(tube: Tube, herd: [Deer], awaited: [Arrival]) -> Size {
+  herd.count(visitor => visitor.tube == tube) + awaited.count(arrival => arrival.tube == tube)
+}
+
+// The bed with the most plants, of those that have any and have room. Of equals, it's the first.
+fn best_bed(herd: [Deer], awaited: [Arrival], beds: [Bed; 4]) -> Tube? {
+  var best: Tube? = none, most_plants = 0
+  for tube in Tube.all {
+    plants = beds[Int(tube)].standing()
+    if plants > most_plants and deer_for(tube, herd, awaited) < most_deer_per_bed {
+      (best, most_plants) = (tube, plants)
+    }
+  }
+
+  best
+}
+
+// The deer at this place in the herd takes another bed, if its own is bare and it's calm and in the
+// woods.
+fn move_on(edit herd: List<Deer>, index: Size, awaited: [Arrival], beds: [Bed; 4]) {
+  visitor = herd[index]
+  if beds[Int(visitor.tube)].is_bare() and visitor.is_in_the_woods() and not visitor.is_startled() {
+    choice = best_bed(herd, awaited, beds)
+    herd[index].go_to(choice)
+  }
 }
 
 // None of these clacks comes before another, so the deer react to them all before they learn from

@@ -180,9 +180,13 @@ test "flipping gates at random, or feeding the tubes in turn, saves under half" 
 test "drumming up to four keys can save over half, but stays two plants short of choosing the moment" {
   set_time_limit(120s)
 
-  // The first is a leisurely one. The rest are among the best that slow/drummers.stet finds.
-  (keys, spell) = each(("SDA", 50), ("ADSA", 8), ("ASSA", 7), ("ASD", 2), ("SDA", 22))
+  // These are among the best that slow/drummers.stet finds.
+  (keys, spell) = each(("ADSA", 8), ("ASSA", 7), ("ASD", 2), ("SDA", 22))
   expect 1200 < saved_in(100, :drumming(keys, spell)) < 1600
+}
+
+test "leisurely drumming saves just under half" {
+  expect 1100 < saved_in(100, :drumming("SDA", 50)) < 1200
 }
 
 test "drumming a longer pattern can come within about a plant of choosing the moment" {
@@ -285,4 +289,112 @@ test "dawn comes in the tick that the last plant goes, and then nothing moves" {
   ended = night.now
   night.step()
   expect night.is_over() and night.now == ended and ended < dawn
+}
+
+// The same dusk, but the deer are drawn for these beds, in the order that they come.
+pub fn with_draw(dusk: Night, tubes: [Tube; 4]) -> Night {
+  var night = dusk
+  for i, tube in tubes { night.awaited[i].tube = tube }
+  night
+}
+
+// The second night in a garden of 6, 4, 2 and 0, just as a deer that was drawn for the bare bed
+// comes.
+pub fn second_night(seed: Int) -> Night {
+  dusk = with_plants(Night.new(seed).following(seed), [6, 4, 2, 0])
+  var night = with_draw(dusk, [:lower_right, :upper_left, :lower_left, :upper_right])
+  while night.herd.is_empty() { night.step() }
+  night
+}
+
+// All four deer have come, and are at these beds. Then the beds are left with these plants.
+pub fn with_herd(tubes: [Tube; 4], plants: [Size; 4]) -> Night {
+  var night = with_tough_plants(Night.new(1))
+  while night.herd.size < 4 { night.step() }
+  for i, edit visitor in night.herd {
+    var moved = Deer.new(visitor.kind, visitor.drawn_for), full = Bed.new(6, bites_per_plant: 2)
+    moved.go_to(tubes[i])
+    moved.learn(night.clacks.filter(clack => i < clack.impressions.size).map(clack => clack.tick))
+    while moved.activity is not :grazing { moved.step(edit full) }
+    visitor = moved
+  }
+
+  beds = arrays.map(plants, count => Bed.new(count, bites_per_plant: dawn))
+  Night { ..night, beds, plants_at_dusk: plants.sum() }
+}
+
+fn Night.beds_of_herd(self) -> List<Tube> { @herd.map(visitor => visitor.tube) }
+
+test "a deer that's drawn for a bare bed chooses as it comes, and the bed's own deer still joins it" {
+  var night = second_night(seed: each(0..5))
+  expect night.beds_of_herd() == [:upper_left] and night.herd[0].paces == 26
+  while night.herd.size < 2 { night.step() }
+  expect night.beds_of_herd() == [:upper_left, :upper_left]
+}
+
+test "a deer that has yet to come holds its place, so a second newcomer goes elsewhere" {
+  dusk = with_plants(Night.new(1), [6, 4, 0, 0])
+  var night = with_draw(dusk, [:lower_right, :lower_left, :upper_left, :upper_right])
+  while night.herd.size < 2 { night.step() }
+  expect night.beds_of_herd() == [:upper_left, :upper_right]
+}
+
+test "a deer passes over a fuller bed that has two deer already" {
+  var night = with_herd([:upper_left, :upper_left, :lower_left, :upper_right], [5, 3, 0, 0])
+  while night.herd[2].tube is :lower_left { night.step() }
+  expect night.herd[2].tube is :upper_right and night.herd[2].paces >= 26
+  while night.herd[2].activity is not :grazing { night.step() }
+  expect night.herd[2].paces == 7
+}
+
+test "of beds with as many plants, a deer takes the first of upper left and right, lower left and right" {
+  (plants, leaver, expected) = each(
+    ([Size(0), 4, 4, 2], 0, Tube.upper_right),
+    ([Size(4), 4, 4, 0], 3, Tube.upper_left),
+    ([Size(0), 3, 4, 4], 0, Tube.lower_left),
+    ([Size(0), 3, 3, 4], 0, Tube.lower_right),
+  )
+
+  var night = with_herd([:upper_left, :upper_right, :lower_left, :lower_right], plants)
+  while night.herd[leaver].tube == Tube.all[leaver] { night.step() }
+  expect night.herd[leaver].tube == expected
+}
+
+test "if no bed has room, the other deer lie down in the woods" {
+  tubes: [Tube; 4] = [:upper_left, :lower_right, :lower_left, :lower_right]
+  var night = with_herd(tubes, [0, 0, 0, 2])
+  for _ in 0..1000 { night.step() }
+  expect night.beds_of_herd() == tubes
+  expect [0, 2].all(i => night.herd[i].activity is :resting and night.herd[i].paces >= 26)
+}
+
+test "on night five, two deer finish a plant in 2 seconds, and just one is credited with it" {
+  var night = with_herd([:upper_left, :upper_left, :lower_left, :lower_right], [6, 0, 6, 6])
+  night.beds[0] = Bed.new(6, bites_per_plant(5))
+  for _ in 1..40 { night.step() }
+  expect night.beds[0].standing() == 6
+  night.step()
+  expect night.beds[0].bites_left == 5 * 80 and night.herd.sum(visitor => visitor.eaten) == 1
+}
+
+test "all through a season, plants are accounted for, and deer move on only as the rules allow" (
+  seed: Int,
+) {
+  var night = Night.new(seed), rng = random.new(seed)
+  spell = rng.between(5, 60)
+  while night.surviving_plants() > 0 and not (night.is_over() and night.number == 5) {
+    if night.is_over() { night = night.following(rng.below(1000)) }
+    if rng.below(spell) == 0 { night.flip(Gate.all[rng.below(3)]) }
+    (plants, places) = (night.beds, night.herd.map(visitor => (visitor.tube, visitor.paces)))
+    night.step()
+    expect night.plants_at_dusk == night.surviving_plants() + night.herd.sum(one => one.eaten)
+    expect every i in 0..4 { night.beds[i].bites_left <= plants[i].bites_left }
+    expect Tube.all.all(tube => night.herd.count(visitor => visitor.tube == tube) <= 2)
+    for i, (tube, paces) in places {
+      visitor = night.herd[i]
+      if visitor.tube == tube { continue }
+      expect night.bed_by(tube).is_bare() and not visitor.is_startled()
+      expect visitor.paces >= 26 and (visitor.paces - paces).abs() <= 1
+    }
+  }
 }

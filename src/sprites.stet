@@ -29,7 +29,7 @@ pub fn of_deer(visitor: Deer, now: Size) -> [Text; 4] {
 
   match visitor.activity {
     :grazing => ["", "      {top}", "{body}▀█{jaw}", legs]
-    :sated => ["", "  z  {top} ", "      ██▄", "{body}▀  "]
+    :resting => ["", "  z  {top} ", "      ██▄", "{body}▀  "]
     :walking(_) | :frozen(_) | :fleeing(_) => ["     {top} ", "      ██▄", "{body}▀  ", legs]
   }
 }

@@ -168,12 +168,14 @@ test "after a night of leaving the gates alone, nothing is left and every deer k
   screen.wait(1)
   report = screen.text()
   expect screen.game.tonight.now < night.dawn and report.contains("·☾ dawn")
-  expect report.contains("0 of 24 plants survived") and report.count("Ate 6 plants") == 4
+  expect report.contains("0 of 24 plants survived")
+  eaten = report.split_text("Ate ").list()[1..].filter_map(rest => rest.words().first()?.to_int())
+  expect eaten.size == 4 and eaten.sum() == 24
 
-  // The long interval is due next.
-  expect screen.game.tonight.clacks.last_items(3).map(clack => clack.tick) == [1708, 1722, 1758]
+  // The short interval is due next.
+  expect screen.game.tonight.clacks.last_items(3).map(clack => clack.tick) == [1622, 1658, 1708]
   for name in ["Fawn", "Buck", "Doe", "Stag"] {
-    expect report.contains("{name}: “2.5, 0.7, 1.8 seconds, and again.”")
+    expect report.contains("{name}: “0.7, 1.8, 2.5 seconds, and again.”")
   }
 }
 
