@@ -1,6 +1,7 @@
 // Draws the sound of each clack, and what each deer made of it.
 import extra/tui { Frame }
 import ./deer { Deer }
+import ./draw_garden { shown_paces }
 import ./ink { put_centered }
 import ./night { Clack, Impression, Night }
 
@@ -10,6 +11,9 @@ const ticks_per_ring = 4
 
 const remark_ticks = 24
 
+// Room for the longest remark, and a space.
+const remark_columns = 8
+
 pub fn draw(edit frame: Frame, tonight: Night) {
   for clack in tonight.clacks { draw_sound(edit frame, clack, tonight.now) }
 
@@ -17,7 +21,7 @@ pub fn draw(edit frame: Frame, tonight: Night) {
     // Or else the last letter of a long remark would show at the edge of the screen.
     if visitor.is_in_the_woods() { continue }
     recent = tonight.strongest_impression(i, tonight.now + 1 - remark_ticks, remark_ticks)
-    if recent is some(impression) { draw_remark(edit frame, visitor, impression) }
+    if recent is some(impression) { draw_remark(edit frame, visitor, tonight, impression) }
   }
 }
 
@@ -37,8 +41,16 @@ fn remark(impression: Impression) -> Str {
   }
 }
 
-fn draw_remark(edit frame: Frame, visitor: Deer, impression: Impression) {
-  head = visitor.tube.path(visitor.paces + 2)
+// A remark is over its deer's head, but two that would run together are moved apart.
+fn remark_paces(visitor: Deer, tonight: Night) -> Size {
+  paces = shown_paces(visitor, tonight)
+  other = tonight.companion_of(visitor) else return paces + 2
+  gap = paces - shown_paces(other, tonight)
+  paces + 2 + gap.sign() * max(remark_columns - gap.abs(), 0).ceil_div(2)
+}
+
+fn draw_remark(edit frame: Frame, visitor: Deer, tonight: Night, impression: Impression) {
+  head = visitor.tube.path(remark_paces(visitor, tonight))
   put_centered(
     edit frame,
     head.column,

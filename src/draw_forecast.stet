@@ -34,8 +34,8 @@ table verb(reaction: Reaction) -> Str {
 pub fn draw(edit frame: Frame, tonight: Night) {
   draw_legend(edit frame)
   for tube in Tube.all { frame.put(now_column, lane_row(tube), "│", ink.plain) }
-  for i, visitor in tonight.herd {
-    draw_caption(edit frame, visitor, tonight.now)
+  for i in 0..tonight.herd.size {
+    draw_caption(edit frame, tonight, i)
     draw_lane(edit frame, tonight, i)
   }
 }
@@ -56,16 +56,20 @@ fn draw_legend(edit frame: Frame) {
 }
 
 // The lane's verdict on the present moment goes under the bed, where the player is looking.
-fn draw_caption(edit frame: Frame, visitor: Deer, now: Size) {
-  reaction = forecast(visitor, now)
+fn draw_caption(edit frame: Frame, tonight: Night, index: Size) {
+  visitor = tonight.herd[index]
+  reaction = forecast(visitor, tonight.now)
   (state, style) = if visitor.is_in_the_woods() {
     ("is away", ink.faint)
   } else {
     ("would {verb(reaction)}", ink.mood(reaction))
   }
 
+  // A second deer's goes on the turf, since the row below the first's is for another bed's remarks.
+  is_second = tonight.herd[..index].any(other => other.tube == visitor.tube)
   place = visitor.tube.path(16)
-  put_centered(edit frame, place.column, place.row + 1, "{visitor.kind.title} {state}", style)
+  row = if is_second { place.row } else { place.row + 1 }
+  put_centered(edit frame, place.column, row, "{visitor.kind.title} {state}", style)
 }
 
 fn draw_lane(edit frame: Frame, tonight: Night, index: Size) {

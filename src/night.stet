@@ -126,6 +126,11 @@ pub fn Night.bed_by(self, tube: Tube) -> Bed { @beds[Int(tube)] }
 // The herd, followed by the deer that have yet to come.
 pub fn Night.all_deer(self) -> List<Deer> { @herd + @awaited.map(arrival => arrival.visitor()) }
 
+// The other deer at this one's bed, if one has come.
+pub fn Night.companion_of(self, visitor: Deer) -> read Deer? {
+  @herd.first_where(other => other.tube == visitor.tube and other.kind != visitor.kind)
+}
+
 pub fn Night.flip(edit self, gate: Gate) {
   claim identical(self, Night { ..old self, works: @works })
   claim @works.tubes == old @works.tubes and @works.channels == old @works.channels

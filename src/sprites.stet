@@ -10,7 +10,7 @@ pub const pine_bough: [Text; 3] = [
   " ▀▀▀▀▀            ",
 ]
 
-table crown(kind: Kind) -> Str {
+pub table crown(kind: Kind) -> Str {
   :fawn => " ╻╻"
   :doe  => `\ /`
   :buck => "Y Y"

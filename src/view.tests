@@ -1,7 +1,10 @@
 import random
+import ./game { playing }
 import ./helpers { style_at }
 import ./layout { Channel, Tube }
-import ./night
+import ./deer
+import ./night { Night }
+import ./sprites
 
 // The program on a screen with no terminal.
 type Screen { game: Game, session: ui.Session }
@@ -309,4 +312,72 @@ test "each deer shows its own reaction to a clack, above its own head" {
   }
 
   expect seen.size == 4
+}
+
+// Some nights of random flipping in a garden with two bare beds, so that deer share the others.
+// This calls `check` with each picture in which two deer are at one bed, and the nearer of them
+// first.
+fn watch_pairs(seed: Int, check: fn(Night, Size, Size, List<Text>)) {
+  var plants: [Size; 4] = [6, 6, 0, 0], rng = random.new(seed), pairs = 0
+  rng.shuffle(edit plants)
+  var tonight = night.with_plants(Night.new(seed), plants)
+  while tonight.now < 1200 and not tonight.is_over() {
+    if rng.below(40) == 0 { tonight.flip(Gate.all[rng.below(3)]) }
+    tonight.step()
+    if tonight.now % 5 != 0 or tonight.is_over() { continue }
+    text = picture(playing(tonight)).text()
+    for near, one in tonight.herd {
+      for far, other in tonight.herd {
+        is_nearer = (one.paces, Int(one.kind)) < (other.paces, Int(other.kind))
+        if one.tube != other.tube or not is_nearer { continue }
+        check(tonight, near, far, text.lines().map(line => half_of(line, one.tube)))
+        pairs += 1
+      }
+    }
+  }
+
+  expect pairs >= 20
+}
+
+// The part of a line that's on this tube's side of the garden.
+fn half_of(line: Str, tube: Tube) -> Text {
+  chars = line.pad_end(79).char_list()
+  half = if tube.side is :left { chars[..39] } else { chars[40..] }
+  half.map(char => "{char}").join("")
+}
+
+test "two deer at one bed both show their heads, and each has its own caption" {
+  watch_pairs(each(0..12), (tonight, near, far, lines) => {
+    row = tonight.herd[near].tube.stone().row
+    for i in [near, far] {
+      visitor = tonight.herd[i]
+      reaction = deer.reaction_to(visitor.fright_from(visitor.tube, tonight.now))
+      verb = ["ignore", "flinch", "bolt"][Int(reaction)]
+      state = if visitor.paces >= 26 { "is away" } else { "would {verb}" }
+      expect lines[row..=row + 1].any(line => line.contains("{visitor.kind.title} {state}"))
+
+      // Further out, its head could be off the screen. One that's running past may cross the
+      // other's.
+      if visitor.paces > 13 or tonight.herd[near].activity is :fleeing(_) { continue }
+      crown = sprites.crown(visitor.kind).trim()
+      expect lines[row - 4..=row - 3].any(line => line.contains(crown))
+    }
+  })
+}
+
+test "two deer at one bed each show their own remark, in the order that they stand" {
+  watch_pairs(each(0..12), (tonight, near, far, lines) => {
+    if tonight.herd[far].paces > 16 { return }  // Part of its remark could be off the screen.
+    tube = tonight.herd[near].tube
+    remarks = (if tube.side is :left { [far, near] } else { [near, far] }).filter_map(i => {
+      impression = try tonight.strongest_impression(i, tonight.now - 23, 24)
+      match impression.reaction {
+        :bolts => "!!!"
+        :flinches => "?!"
+        :ignores => if impression.missed_by <= 6 { "knew it" } else { "meh" }
+      }
+    })
+
+    expect lines[tube.stone().row - 5].words().list().join(" ").contains(remarks.join(" "))
+  })
 }
