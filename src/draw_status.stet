@@ -1,4 +1,4 @@
-// Draws the top line of the screen, and the card that explains the game.
+// Draws the top of the screen, the notice at dusk, and the card that explains the game.
 import extra/tui { Frame }
 import ./game { Game, Phase }
 import ./ink { put_centered }
@@ -8,14 +8,15 @@ const middle_column = 39
 const sky_columns = 21
 
 table keys(phase: Phase) -> Str {
-  :dusk    => "Space begin  Q quit"
-  :playing => "Space pause  Q quit"
-  :paused  => "Space go on  Q quit"
-  :dawn    => "Enter again  Q quit"
+  :opening or :dusk => "Space begin  Q quit"
+  :playing          => "Space pause  Q quit"
+  :paused           => "Space go on  Q quit"
+  :dawn             => "Enter go on  Q quit"
 }
 
 const instructions: List<Text> = [
-  "Four deer are coming for your flowers. Keep them off till dawn.",
+  "Four deer are coming for your flowers. Keep them off till dawn,",
+  "for five nights. If any plant outlasts the fifth, you win.",
   "",
   "A, S and D flip the gates that lead the spring to four tubes.",
   "A full tube tips, spills downhill, and falls back with a clack.",
@@ -24,6 +25,9 @@ const instructions: List<Text> = [
   "but deer soon learn any rhythm. So keep the tubes nearly full,",
   "and trip one when its deer would bolt. The lanes at the bottom",
   "show when that will be.",
+  "",
+  "The deer remember, eat faster each night, and leave a bare bed",
+  "for another. A bed regrows one plant a day, unless it's bare.",
 ]
 
 pub fn draw(edit frame: Frame, game: Game) {
@@ -33,8 +37,12 @@ pub fn draw(edit frame: Frame, game: Game) {
   help = keys(game.phase)
   frame.put(frame.columns - 1 - help.size, 0, help, ink.plain)
 
+  sky = if game.phase is :dawn { ink.sunrise[0] } else { ink.plain }
+  frame.put(21, 1, "Night {tonight.number} of {night.per_season}", sky)
+
   match game.phase {
-    :dusk => draw_card(edit frame, "The Deer Get Used to It", "Press Space to begin")
+    :opening => draw_card(edit frame, "The Deer Get Used to It", "Press Space to begin")
+    :dusk => draw_dusk_notice(edit frame, tonight.number)
     :paused => draw_card(edit frame, "Paused", "Press Space to go on")
     :playing | :dawn => {}
   }
@@ -51,8 +59,15 @@ fn draw_moon(edit frame: Frame, now: Size) {
   )
 }
 
+// This goes below the garden, so that the player can see what's left to defend.
+fn draw_dusk_notice(edit frame: Frame, number: night.Number) {
+  hunger = "Tonight a deer eats a plant in {night.seconds_per_plant(number)} seconds."
+  put_centered(edit frame, middle_column, 21, hunger, ink.plain)
+  put_centered(edit frame, middle_column, 22, "Press Space to begin", ink.bright)
+}
+
 fn draw_card(edit frame: Frame, title: Str, prompt: Str) {
-  (left, top, inner_columns) = (5, 6, 67)
+  (left, top, inner_columns) = (5, 2, 67)
   bottom = top + instructions.size + 3
   edge = "─".repeat(inner_columns)
   frame.put(left, top, "╭{edge}╮", ink.bamboo)

@@ -1,12 +1,14 @@
-// A sitting at the game: the night that's being played, and whether it's running.
+// A sitting at the game: the night of the season that's being played, and whether it's running.
 import random
 import ./layout { Gate }
 import ./night { Night }
+import ./season
 
-pub type Phase = dusk | playing | paused | dawn
+// The opening is the sitting's first dusk, which has the instructions over it.
+pub type Phase = opening | dusk | playing | paused | dawn
 
 pub type Game {
-  pub readonly phase: Phase = :dusk,
+  pub readonly phase: Phase = :opening,
   pub readonly tonight: Night,
   pub readonly best: Size? = none,  // the most plants saved on an earlier night
   rng: random.Rng,
@@ -15,15 +17,30 @@ pub type Game {
 
 pub fn Game.new(seed: Int) -> Game { Game { tonight: Night.new(seed), rng: random.new(seed) } }
 
-// Leaves the report at dawn, and plays another night.
-pub fn Game.play_again(edit self) {
+// Leaves the report at dawn for the next dusk, which begins a new season if this one has ended.
+pub fn Game.go_on(edit self) {
   claim if old @phase is not :dawn { identical(self, old self) }
+  claim if old @phase is :dawn {
+    @phase is :dusk
+      and @tonight.now == 0
+      and if season.outcome(old @tonight) is none {
+        @tonight.number == old @tonight.number + 1
+      } else {
+        @tonight.number == 1 and @tonight.plants_at_dusk == 24
+      }
+  }
 
   if @phase is not :dawn { return }
   saved = @tonight.surviving_plants()
   @best = if @best is some(best) { max(best, saved) } else { saved }
-  @tonight = Night.new(@rng.below(Int.max_value()))
-  @phase = :playing
+  seed = @rng.below(Int.max_value())
+  @tonight = if season.outcome(@tonight) is none {
+    @tonight.following(seed)
+  } else {
+    Night.new(seed)
+  }
+
+  @phase = :dusk
 }
 
 // Begins the night, pauses it or resumes it.
@@ -31,7 +48,7 @@ pub fn Game.toggle(edit self) {
   claim identical(@tonight, old @tonight)
 
   @phase = match @phase {
-    :dusk | :paused => :playing
+    :opening | :dusk | :paused => :playing
     :playing => :paused
     :dawn => :dawn
   }
@@ -78,11 +95,11 @@ test "dawn comes after two minutes of play, if any plants are left" {
 
 test "each night has its deer drawn afresh" {
   var game = Game.new(1), herds = Set<Text>()
-  game.toggle()
   for _ in 0..4 {
+    game.toggle()
     while game.phase is :playing { game.step() }
-    herds.add("{game.tonight.herd.map(visitor => (visitor.kind, visitor.tube))}")
-    game.play_again()
+    herds.add("{game.tonight.herd.map(visitor => (visitor.kind, visitor.drawn_for))}")
+    game.go_on()
   }
 
   expect herds.size == 4
@@ -90,15 +107,15 @@ test "each night has its deer drawn afresh" {
 
 test "the best night is remembered through better and worse ones" {
   var game = Game.new(1), counts = List<Size>()
-  game.toggle()
   for ticks_per_flip in [45, 2400, 70, 30] {
+    game.toggle()
     while game.phase is :playing {
       game.step()
       if game.tonight.now % ticks_per_flip == 0 { game.flip(:middle) }
     }
 
     counts.push(game.tonight.surviving_plants())
-    game.play_again()
+    game.go_on()
     expect game.best == counts.max()
   }
 

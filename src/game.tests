@@ -1,2 +1,5 @@
 // A game in which this night is being played.
 pub fn playing(tonight: Night) -> Game { Game { ..Game.new(1), tonight, phase: :playing } }
+
+// Puts this in place of the night that's being played.
+pub fn skip_to(edit game: Game, tonight: Night) { game.tonight = tonight }

@@ -124,7 +124,9 @@ pub fn Night.is_over(self) -> Bool {
 pub fn Night.bed_by(self, tube: Tube) -> Bed { @beds[Int(tube)] }
 
 // The herd, followed by the deer that have yet to come.
-pub fn Night.all_deer(self) -> List<Deer> { @herd + @awaited.map(arrival => arrival.visitor()) }
+pub fn Night.all_deer(self) -> List<Deer> {
+  (copy @herd) + @awaited.map(arrival => arrival.visitor())
+}
 
 // The other deer at this one's bed, if one has come.
 pub fn Night.companion_of(self, visitor: Deer) -> read Deer? {

@@ -323,6 +323,22 @@ pub fn with_herd(tubes: [Tube; 4], plants: [Size; 4]) -> Night {
   Night { ..night, beds, plants_at_dusk: plants.sum() }
 }
 
+// The same night at its last tick, with this many bites left in each bed.
+pub fn just_before_dawn(tonight: Night, bites: [Size; 4]) -> Night {
+  var night = with_tough_plants(tonight)
+  while night.now < dawn - 1 { night.step() }
+  for edit visitor in night.herd {
+    visitor = Deer.new(visitor.kind, visitor.tube, visitor.ear.intervals)
+  }
+
+  night.beds = tonight.beds
+  for i, edit plants in night.beds {
+    while plants.bites_left > bites[i] { plants.bite() }
+  }
+
+  night
+}
+
 fn Night.beds_of_herd(self) -> List<Tube> { @herd.map(visitor => visitor.tube) }
 
 test "a deer that's drawn for a bare bed chooses as it comes, and the bed's own deer still joins it" {

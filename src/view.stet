@@ -38,7 +38,7 @@ fn respond(edit game: Game) {
   if ui.is_pressed(:char(' ')) { game.toggle() }
 
   // This isn't Space, so that a late attempt to pause can't dismiss the report.
-  if ui.is_pressed(:enter) { game.play_again() }
+  if ui.is_pressed(:enter) { game.go_on() }
   for gate in Gate.all {
     if is_letter_pressed(gate_key(gate)) { game.flip(gate) }
   }
@@ -55,7 +55,9 @@ fn picture(game: Game) -> Frame {
     draw_water.draw(edit frame, game.tonight.works)
     draw_garden.draw(edit frame, game.tonight)
     draw_clacks.draw(edit frame, game.tonight)
-    draw_forecast.draw(edit frame, game.tonight)
+
+    // At dusk, the lanes would be empty, and their place is needed.
+    if game.phase is not :dusk { draw_forecast.draw(edit frame, game.tonight) }
   }
 
   draw_status.draw(edit frame, game)

@@ -1,5 +1,5 @@
 import random
-import ./game { playing }
+import ./game { playing, skip_to }
 import ./helpers { style_at }
 import ./layout { Channel, Tube }
 import ./deer
@@ -182,7 +182,7 @@ test "after a night of leaving the gates alone, nothing is left and every deer k
   }
 }
 
-test "Enter, and no other key, leaves the report for a new night" {
+test "Enter, and no other key, leaves the report of a lost season, for a new one" {
   var screen = Screen.new()
   screen.wait(5)
   screen.press("\r")
@@ -192,6 +192,10 @@ test "Enter, and no other key, leaves the report for a new night" {
   screen.wait(5)
   expect screen.text().contains("survived")
   screen.press("\r")
+  expect screen.text().contains("Night 1 of 5") and screen.text().count("✿") == 24
+  expect screen.text().contains("eats a plant in 8 seconds")
+  expect screen.game.tonight.all_deer().all(visitor => visitor.ear.intervals.is_empty())
+  screen.press(" ")
   expect screen.text() == Screen.new().text()
   screen.wait(28)
   expect screen.text().contains("50%")
@@ -230,6 +234,7 @@ test "dawn gives its verdict on the night, and sets the count beside the best ea
   var screen = Screen.new()
   for _ in 0..night.dawn { screen.game.step() }
   screen.press("\r")
+  screen.press(" ")
   while screen.game.phase is :playing {
     screen.game.step()
     now = screen.game.tonight.now
@@ -380,4 +385,49 @@ test "two deer at one bed each show their own remark, in the order that they sta
 
     expect lines[tube.stone().row - 5].words().list().join(" ").contains(remarks.join(" "))
   })
+}
+
+// Skips to the end of the night, which leaves this many bites in each bed.
+fn Screen.end_night_with(edit self, bites: [Size; 4]) {
+  skip_to(edit @game, night.just_before_dawn(@game.tonight, bites))
+  @game.step()
+}
+
+test "dawn counts out of that dusk's plants, and Enter shows the next garden until Space" {
+  var screen = Screen.new()
+  screen.end_night_with([6 * 160, 2 * 160 + 80, 160, 0])
+  expect screen.text().contains("10 of 24 plants survived")
+  screen.press("\r")
+  dusk = screen.text()
+  lines = dusk.lines()
+  expect [(7, Tube.upper_left), (7, :upper_right), (14, :lower_left), (14, :lower_right)].map(
+    ((row, tube)) => half_of(lines[row], tube).count("✿")
+  ) == [6, 4, 2, 0]
+  expect dusk.starts_with(" 12 of 12 plants") and dusk.contains("Night 2 of 5")
+  expect dusk.contains("eats a plant in 7 seconds") and dusk.contains("Press Space to begin")
+
+  screen.press("asd\r")
+  screen.wait(50)
+  expect screen.text() == dusk
+  screen.press(" ")
+  screen.wait(28)
+  expect screen.text().contains("50%") and not screen.text().contains("Press Space")
+  screen.end_night_with([5 * 140, 4 * 140, 0, 0])
+  expect screen.text().contains("9 of 12 plants survived")
+}
+
+test "the screen shows which night it is, at dusk, in play, in a pause and at dawn" {
+  var screen = Screen.at_dusk()
+  for number in 1..=5 {
+    for key in ["", " ", " ", " "] {
+      screen.press(key)
+      expect screen.text().contains("Night {number} of 5")
+    }
+
+    screen.end_night_with([1, 0, 0, 0])
+    expect screen.text().contains("survived") and screen.text().contains("Night {number} of 5")
+    screen.press("\r")
+  }
+
+  expect screen.text().contains("Night 1 of 5") and screen.text().count("✿") == 24
 }
