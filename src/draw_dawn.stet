@@ -1,10 +1,13 @@
-// Draws the report at dawn: the plants that survived, and each deer's best guess at the rhythm.
+// Draws the report at dawn: the plants that survived, how the season went if it has ended, and
+// each deer's best guess at the rhythm.
 import extra/tui { Frame }
 import ./deer { Deer }
+import ./game { Game }
 import ./ink { put_centered }
 import ./layout { at }
 import ./night { Night }
 import ./rhythm { Guess }
+import ./season { Count, Score }
 import ./sprites
 import ./ticks { as_seconds }
 
@@ -19,7 +22,8 @@ const most_listed = 6
 const strip_columns = 62
 const ticks_per_column = 5
 
-table verdict(plants: Size) -> Str {
+// `share` is how many of dusk's plants survived, in twenty-fourths.
+table verdict(share: Size) -> Str {
   0       => "The deer got used to it."
   1..=7   => "The deer thank you for the music, and for dinner."
   8..=14  => "You caught them out now and then."
@@ -27,24 +31,43 @@ table verdict(plants: Size) -> Str {
   else    => "The deer will tell their fawns about this garden."
 }
 
-pub fn draw(edit frame: Frame, tonight: Night, best: Size?) {
+pub fn draw(edit frame: Frame, game: Game) {
   draw_sunrise(edit frame)
-  plants = tonight.surviving_plants()
-  put_centered(
-    edit frame,
-    middle_column,
-    5,
-    headline(plants, tonight.plants_at_dusk, best),
-    ink.bright,
-  )
-  put_centered(edit frame, middle_column, 6, verdict(plants), ink.plain)
-  for i, visitor in tonight.all_deer() { draw_deer(edit frame, tonight, visitor, i) }
+  lines = summary(game)
+  top = 6 - lines.size / 2
+  for i, line in lines {
+    put_centered(
+      edit frame,
+      middle_column,
+      top + i,
+      line,
+      if i == 0 { ink.bright } else { ink.plain },
+    )
+  }
+
+  for i, visitor in game.tonight.all_deer() { draw_deer(edit frame, game.tonight, visitor, i) }
 }
 
-fn headline(plants: Size, at_dusk: Size, best: Size?) -> Text {
-  count = "{plants} of {at_dusk} plants survived the night"
-  earlier = best else return count
-  if plants > earlier { "{count}, your best yet" } else { "{count} (your best is {earlier})" }
+fn summary(game: Game) -> List<Text> {
+  count = season.count(game.tonight)
+  headline = "{in_figures(count)} plants survived the night"
+  remark = verdict((24 * count.survivors).ceil_div(count.at_dusk))
+  outcome = season.outcome(game.tonight) else return [headline, remark]
+  best = game.best else panic("a season has ended, so there's a best one")
+  nights = List.filled_by(game.counts.size, i => "{i + 1}: {in_figures(game.counts[i])}")
+  [
+    "{headline}. The season was {outcome.name}.",
+    remark,
+    "Night {nights.join(" · ")}",
+    "Your best season was {how_it_ended(best)}.",
+  ]
+}
+
+fn in_figures(count: Count) -> Text { "{count.survivors} of {count.at_dusk}" }
+
+fn how_it_ended(score: Score) -> Text {
+  if score.plants == 0 { return "lost on night {score.nights_survived + 1}" }
+  "won with {score.plants.with_noun("plant", "plants")}"
 }
 
 fn draw_sunrise(edit frame: Frame) {

@@ -27,12 +27,6 @@ test "a strip has room for any interval, even for clacks that came all at once" 
   expect as_strip(:repeating([each(0, 2400)])) == "●{"─".repeat(61)}"
 }
 
-test "the count is set beside the best of the earlier nights, and a tie doesn't beat it" {
-  expect headline(9, 24, none) == "9 of 24 plants survived the night"
-  expect headline(9, 24, 8) == "9 of 24 plants survived the night, your best yet"
-  expect headline(9, 24, 9) == "9 of 24 plants survived the night (your best is 9)"
-}
-
 // The gates are flipped at uneven times until dawn, so that there's no pattern to hear.
 fn restless_night(seed: Int) -> Night {
   var tonight = Night.new(seed), rng = random.new(seed)
@@ -47,7 +41,7 @@ fn restless_night(seed: Int) -> Night {
 // The text beside each deer's portrait: its guess in words, its strip and its record.
 fn reports(tonight: Night) -> List<List<Text>> {
   var frame = Frame.new((79, 24))
-  draw(edit frame, tonight, none)
+  draw(edit frame, game.at_dawn(tonight))
   text = frame.text()
   lines = text.lines()
     .map(line => line.char_list()[min(14, line.char_count())..].map(c => "{c}").join(""))

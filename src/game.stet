@@ -2,7 +2,7 @@
 import random
 import ./layout { Gate }
 import ./night { Night }
-import ./season
+import ./season { Count, Score }
 
 // The opening is the sitting's first dusk, which has the instructions over it.
 pub type Phase = opening | dusk | playing | paused | dawn
@@ -10,7 +10,8 @@ pub type Phase = opening | dusk | playing | paused | dawn
 pub type Game {
   pub readonly phase: Phase = :opening,
   pub readonly tonight: Night,
-  pub readonly best: Size? = none,  // the most plants saved on an earlier night
+  pub readonly counts: List<Count> = [],  // one for each of this season's dawns
+  pub readonly best: Score? = none,       // of the seasons that have ended
   rng: random.Rng,
 }
   claim (@phase is :dawn) == @tonight.is_over()
@@ -31,13 +32,12 @@ pub fn Game.go_on(edit self) {
   }
 
   if @phase is not :dawn { return }
-  saved = @tonight.surviving_plants()
-  @best = if @best is some(best) { max(best, saved) } else { saved }
   seed = @rng.below(Int.max_value())
-  @tonight = if season.outcome(@tonight) is none {
-    @tonight.following(seed)
+  if season.outcome(@tonight) is none {
+    @tonight = @tonight.following(seed)
   } else {
-    Night.new(seed)
+    @tonight = Night.new(seed)
+    @counts.clear()
   }
 
   @phase = :dusk
@@ -76,7 +76,12 @@ pub fn Game.step(edit self) {
 
   if @phase is not :playing { return }
   @tonight.step()
-  if @tonight.is_over() { @phase = :dawn }
+  if not @tonight.is_over() { return }
+  @phase = :dawn
+  @counts.push(season.count(@tonight))
+  if season.outcome(@tonight) is none { return }
+  score = season.score(@tonight)
+  @best = season.better(@best else score, score)
 }
 
 test "dawn comes after two minutes of play, if any plants are left" {
@@ -103,21 +108,4 @@ test "each night has its deer drawn afresh" {
   }
 
   expect herds.size == 4
-}
-
-test "the best night is remembered through better and worse ones" {
-  var game = Game.new(1), counts = List<Size>()
-  for ticks_per_flip in [45, 2400, 70, 30] {
-    game.toggle()
-    while game.phase is :playing {
-      game.step()
-      if game.tonight.now % ticks_per_flip == 0 { game.flip(:middle) }
-    }
-
-    counts.push(game.tonight.surviving_plants())
-    game.go_on()
-    expect game.best == counts.max()
-  }
-
-  expect not counts.is_sorted()
 }

@@ -3,3 +3,10 @@ pub fn playing(tonight: Night) -> Game { Game { ..Game.new(1), tonight, phase: :
 
 // Puts this in place of the night that's being played.
 pub fn skip_to(edit game: Game, tonight: Night) { game.tonight = tonight }
+
+// A game in which this night has just ended, and no other has been played.
+pub fn at_dawn(tonight: Night) -> Game {
+  var game = playing(tonight)
+  game.step()
+  game
+}

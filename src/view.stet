@@ -50,7 +50,7 @@ fn picture(game: Game) -> Frame {
   var frame = Frame.new((columns_needed, rows_needed))
   darken(edit frame)
   if game.phase is :dawn {
-    draw_dawn.draw(edit frame, game.tonight, game.best)
+    draw_dawn.draw(edit frame, game)
   } else {
     draw_water.draw(edit frame, game.tonight.works)
     draw_garden.draw(edit frame, game.tonight)

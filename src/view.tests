@@ -1,3 +1,4 @@
+import arrays
 import random
 import ./game { playing, skip_to }
 import ./helpers { style_at }
@@ -174,6 +175,7 @@ test "after a night of leaving the gates alone, nothing is left and every deer k
   expect report.contains("0 of 24 plants survived")
   eaten = report.split_text("Ate ").list()[1..].filter_map(rest => rest.words().first()?.to_int())
   expect eaten.size == 4 and eaten.sum() == 24
+  expect report.contains("The season was lost.") and report.contains(" Night 1: 0 of 24\n")
 
   // The short interval is due next.
   expect screen.game.tonight.clacks.last_items(3).map(clack => clack.tick) == [1622, 1658, 1708]
@@ -230,7 +232,7 @@ test "each tube's spill is seen in every cell of the channel beneath it" {
   }
 }
 
-test "dawn gives its verdict on the night, and sets the count beside the best earlier one" {
+test "dawn gives its verdict on the night, and none on a season that goes on" {
   var screen = Screen.new()
   for _ in 0..night.dawn { screen.game.step() }
   screen.press("\r")
@@ -243,7 +245,8 @@ test "dawn gives its verdict on the night, and sets the count beside the best ea
 
   saved = screen.game.tonight.surviving_plants()
   expect 8 <= saved <= 14 and screen.text().contains("You caught them out now and then.")
-  expect screen.text().contains(" {saved} of 24 plants survived the night, your best yet")
+  expect screen.text().contains(" {saved} of 24 plants survived the night\n")
+  expect not screen.text().contains("season")
 }
 
 test "each tube shows its own water, and has its mouth down from its tip until it falls back" {
@@ -430,4 +433,54 @@ test "the screen shows which night it is, at dusk, in play, in a pause and at da
   }
 
   expect screen.text().contains("Night 1 of 5") and screen.text().count("✿") == 24
+}
+
+// Plays a night for each of these counts, and stops at the last one's dawn.
+fn Screen.play_season(edit self, counts: [Size]) {
+  for i, count in counts {
+    if i > 0 { @press("\r") }
+    @press(" ")
+    whole = @game.tonight.beds[0].bites_per_plant
+    @end_night_with(
+      arrays.map([0, 6, 12, 18], before => Size((count - before).clamp(0, 6) * whole))
+    )
+  }
+}
+
+test "a season's last dawn says how it went, with each night's count and the best season" {
+  var screen = Screen.at_dusk()
+  screen.play_season([24, 23, 20, 14, 13])
+  expect screen.text().lines()[4..8].map(line => line.trim()) == [
+    "13 of 15 plants survived the night. The season was won.",
+    "The deer will tell their fawns about this garden.",
+    "Night 1: 24 of 24 · 2: 23 of 24 · 3: 20 of 24 · 4: 14 of 21 · 5: 13 of 15",
+    "Your best season was won with 13 plants.",
+  ]
+
+  screen.press("\r")
+  screen.play_season([1, 0])
+  expect screen.text().lines()[4..8].map(line => line.trim()) == [
+    "0 of 2 plants survived the night. The season was lost.",
+    "The deer got used to it.",
+    "Night 1: 1 of 24 · 2: 0 of 2",
+    "Your best season was won with 13 plants.",
+  ]
+}
+
+test "the best season has the most nights survived, and then the most plants" {
+  var screen = Screen.at_dusk()
+  seasons: List<(List<Size>, Str)> = [
+    ([20, 20, 0], "lost on night 3"),
+    ([4, 3, 2, 1, 0], "lost on night 5"),
+    ([12, 11, 10, 9, 8], "won with 8 plants"),
+    ([24, 0], "won with 8 plants"),
+    ([9, 9, 9, 9, 9], "won with 9 plants"),
+    ([24, 24, 24, 24, 1], "won with 9 plants"),
+  ]
+
+  for (counts, best) in seasons {
+    screen.play_season(counts)
+    expect screen.text().contains("Your best season was {best}.")
+    screen.press("\r")
+  }
 }
