@@ -44,9 +44,12 @@ fn remark(impression: Impression) -> Str {
 // A remark is over its deer's head, but two that would run together are moved apart.
 fn remark_paces(visitor: Deer, tonight: Night) -> Size {
   paces = shown_paces(visitor, tonight)
-  other = tonight.companion_of(visitor) else return paces + 2
+
+  // A deer that's leaving a bare bed has its head at its outer end.
+  head = paces + if tonight.bed_by(visitor.tube).is_bare() { 6 } else { 2 }
+  other = tonight.companion_of(visitor) else return head
   gap = paces - shown_paces(other, tonight)
-  paces + 2 + gap.sign() * max(remark_columns - gap.abs(), 0).ceil_div(2)
+  head + gap.sign() * max(remark_columns - gap.abs(), 0).ceil_div(2)
 }
 
 fn draw_remark(edit frame: Frame, visitor: Deer, tonight: Night, impression: Impression) {

@@ -61,3 +61,15 @@ test "nothing shows of the remarks of a deer that's lying in the woods" {
   expect tonight.herd[2].paces == 26
   expect tonight.clacks.any(clack => clack.impressions.get(2)?.missed_by == 0)
 }
+
+test "the remark of a deer that's leaving is over its head, at its outer end" {
+  tonight = night.with_herd([:upper_left, :upper_right, :lower_left, :lower_right], [0, 6, 6, 6])
+  var frame = Frame.new((79, 24))
+  draw_remark(edit frame, tonight.herd[0], tonight, Impression {
+    missed_by: 50,
+    reaction: :ignores,
+  })
+
+  // It takes up columns 4 to 12.
+  expect tonight.herd[0].paces == 13 and frame.text().lines()[4] == "     meh"
+}

@@ -308,7 +308,8 @@ test "each deer shows its own reaction to a clack, above its own head" {
       felt = recent.filter_map(other => other.impressions.get(i))
       impression = felt.sorted_by(one => Int(one.reaction))[felt.size - 1]
       if visitor.paces > 15 { continue }  // Part of the remark could be off the screen.
-      head = visitor.tube.path(visitor.paces + 2)
+      is_leaving = screen.game.tonight.bed_by(visitor.tube).is_bare()
+      head = visitor.tube.path(visitor.paces + if is_leaving { 6 } else { 2 })
       shown = screen.char_at(head.column - 1, head.row - 5)
       seen.add(shown)
       expect shown == match impression.reaction {
@@ -375,8 +376,9 @@ test "two deer at one bed both show their heads, and each has its own caption" {
 
 test "two deer at one bed each show their own remark, in the order that they stand" {
   watch_pairs(each(0..12), (tonight, near, far, lines) => {
-    if tonight.herd[far].paces > 16 { return }  // Part of its remark could be off the screen.
+    // Further out, part of its remark could be off the screen.
     tube = tonight.herd[near].tube
+    if tonight.herd[far].paces > if tonight.bed_by(tube).is_bare() { 12 } else { 16 } { return }
     remarks = (if tube.side is :left { [far, near] } else { [near, far] }).filter_map(i => {
       impression = try tonight.strongest_impression(i, tonight.now - 23, 24)
       match impression.reaction {
