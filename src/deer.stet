@@ -200,6 +200,9 @@ pub fn Deer.step(edit self, edit its_bed: Bed) {
       and @activity is :grazing
       and @paces == old @paces)
 
+  claim its_bed.bites_per_plant == old its_bed.bites_per_plant
+  claim its_bed.standing() <= (old its_bed).standing()
+
   // It's credited with a plant just when that bite is the plant's last.
   claim @eaten - old @eaten == (old its_bed).standing() - its_bed.standing()
 

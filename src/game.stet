@@ -1,6 +1,6 @@
 // A sitting at the game: the night of the season that's being played, and whether it's running.
 import random
-import ./layout { Gate }
+import ./layout { Gate, Tube }
 import ./night { Night }
 import ./season { Count, Score }
 
@@ -25,7 +25,10 @@ pub fn Game.go_on(edit self) {
     @phase is :dusk
       and @tonight.now == 0
       and if season.outcome(old @tonight) is none {
-        @tonight.number == old @tonight.number + 1
+        @tonight.number == old @tonight.number + 1 and every tube: Tube {
+          survivors = (old @tonight).bed_by(tube).standing()
+          @tonight.bed_by(tube).standing() == survivors + if 1 <= survivors <= 5 { 1 } else { 0 }
+        }
       } else {
         @tonight.number == 1 and @tonight.plants_at_dusk == 24
       }

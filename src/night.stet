@@ -60,10 +60,15 @@ pub type Night {
   claim @plants_at_dusk == @beds.sum(plants => plants.standing()) + @herd.sum(one => one.eaten)
   claim every visitor in @herd { visitor.paces >= @beds[Int(visitor.tube)].edge() }
   // No bed has more than two deer, even counting those that have yet to come.
-  claim every tube: Tube { deer_for(tube, @herd, @awaited) <= 2 }
+  claim every tube: Tube { places_taken(tube, @herd, @awaited) <= 2 }
   // Each deer has heard every clack since it came, and no others.
   claim every clack in @clacks { clack.impressions.size <= @herd.size }
   claim every i, visitor in @herd { visitor.ear.heard == ticks_heard_by(i, @clacks) }
+
+// What `deer_for` should give. The claims have their own version, so that a slip there breaks them.
+spec fn places_taken(tube: Tube, herd: [Deer], awaited: [Arrival]) -> Int {
+  herd.count(visitor => visitor.tube == tube) + awaited.count(arrival => arrival.tube == tube)
+}
 
 // The times of the clacks that sounded once the deer at this place in the herd had come.
 spec fn ticks_heard_by(index: Int, clacks: [Clack]) -> [Size] {
@@ -100,16 +105,21 @@ pub fn Night.following(self, seed: Int) -> Night {
 // The seed decides which deer is drawn for which bed, and when it comes. `veterans` are the deer
 // as the night before left them.
 fn at_dusk(number: Number, beds: [Bed; 4], veterans: [Deer], seed: Int) -> Night {
+  claim every tube: Tube { places_taken(tube, result.herd, result.awaited) == 1 }
+
   var rng = random.new(seed), kinds = Kind.all, tubes = Tube.all
   rng.shuffle(edit kinds)
   rng.shuffle(edit tubes)
+  times = List.filled_by(kinds.size, i => Size(i * arrival_spell + rng.between(1, arrival_spell)))
   awaited = List.filled_by(kinds.size, i => Arrival {
-    tick: i * arrival_spell + rng.between(1, arrival_spell),
+    tick: times[i],
     kind: kinds[i],
     tube: tubes[i],
     remembered: veterans.first_where(one => one.kind == kinds[i])?.ear.intervals else [],
   })
 
+  prove awaited.map(arrival => arrival.tube) == tubes
+  prove every tube: Tube { tubes.count(drawn => drawn == tube) == 1 }
   plants_at_dusk = beds.sum(plants => plants.standing())
   Night { number, plants_at_dusk, works: Waterworks.new(), beds, awaited }
 }
@@ -213,10 +223,19 @@ pub fn Night.step(edit self) {
     }
   }
 
+  // A deer only changes beds out of sight, and only if its own is bare.
+  claim every i, visitor in old @herd {
+    @herd[i].tube == visitor.tube
+      or (@herd[i].is_in_the_woods() and @bed_by(visitor.tube).is_bare())
+  }
+
+  claim @number == old @number and @plants_at_dusk == old @plants_at_dusk
+
   // Nothing grows back, and a bed only loses a bite to a deer that's grazing at its outermost
   // plant.
   claim every tube: Tube {
     @bed_by(tube).bites_left <= (old self).bed_by(tube).bites_left
+      and @bed_by(tube).bites_per_plant == (old self).bed_by(tube).bites_per_plant
   }
 
   claim every tube: Tube {
@@ -235,9 +254,79 @@ pub fn Night.step(edit self) {
   }
 
   // Clacks come before bites, so that one in the nick of time still saves a plant.
+  spec before = @herd
+  prove every tube: Tube { places_taken(tube, @herd, @awaited) <= 2 }
   @clacks += sound_together(edit @herd, @works.step(), @now)
-  for edit visitor in @herd { visitor.step(edit @beds[Int(visitor.tube)]) }
-  for i in 0..@herd.size { move_on(edit @herd, i, @awaited, @beds) }
+  step_all(edit @herd, edit @beds)
+  prove @herd.map(visitor => visitor.tube) == before.map(visitor => visitor.tube)
+  prove every tube: Tube {
+    places_taken(tube, @herd, @awaited) == places_taken(tube, before, @awaited)
+  }
+
+  spec stepped = @herd
+  move_all_on(edit @herd, @awaited, @beds)
+  prove every i, visitor in stepped {
+    if visitor.activity is :grazing and visitor.paces < 26 {
+      @herd[i].activity is :grazing
+        and @herd[i].tube == visitor.tube
+        and @herd[i].paces == visitor.paces
+    }
+  }
+}
+
+// What any step leaves true of a deer, wherever it is.
+spec fn has_stepped(before: Deer, after: Deer) -> Bool {
+  after.tube == before.tube
+    and identical(after.ear, before.ear)
+    and (if before.is_startled() {
+      after.activity is not :grazing
+    } else {
+      not after.is_startled()
+    })
+    and if before.is_running() { after.activity is :fleeing(_) }
+}
+
+// The deer step in the order that they came, so of two at a plant, only one can take its last bite.
+fn step_all(edit herd: List<Deer>, edit beds: [Bed; 4]) {
+  proved require every visitor in herd { visitor.paces >= beds[Int(visitor.tube)].edge() }
+
+  claim herd.size == old herd.size
+  claim every i, visitor in herd { has_stepped((old herd)[i], visitor) }
+  claim every visitor in herd { visitor.paces >= beds[Int(visitor.tube)].edge() }
+  claim beds.sum(plants => plants.standing()) + herd.sum(one => one.eaten)
+    == (old beds).sum(plants => plants.standing()) + (old herd).sum(one => one.eaten)
+  claim every i in 0..4 {
+    beds[i].bites_left <= (old beds)[i].bites_left
+      and beds[i].bites_per_plant == (old beds)[i].bites_per_plant
+  }
+
+  claim every i in 0..4 {
+    beds[i] == (old beds)[i] or any visitor in herd {
+      Int(visitor.tube) == i
+        and visitor.activity is :grazing
+        and visitor.paces == (old beds)[i].edge()
+    }
+  }
+
+  for done, edit visitor in herd {
+    invariant every other in herd { other.paces >= beds[Int(other.tube)].edge() }
+    invariant beds.sum(plants => plants.standing()) + herd.sum(one => one.eaten)
+      == (old beds).sum(plants => plants.standing()) + (old herd).sum(one => one.eaten)
+    invariant every i in 0..4 {
+      beds[i].bites_left <= (old beds)[i].bites_left
+        and beds[i].bites_per_plant == (old beds)[i].bites_per_plant
+    }
+
+    invariant every i in 0..4 {
+      beds[i] == (old beds)[i] or any n in 0..done {
+        Int(herd[n].tube) == i
+          and herd[n].activity is :grazing
+          and herd[n].paces == (old beds)[i].edge()
+      }
+    }
+
+    visitor.step(edit beds[Int(visitor.tube)])
+  }
 }
 
 // A deer that has yet to come counts for the bed that it was drawn for.
@@ -245,8 +334,22 @@ fn deer_for(tube: Tube, herd: [Deer], awaited: [Arrival]) -> Size {
   herd.count(visitor => visitor.tube == tube) + awaited.count(arrival => arrival.tube == tube)
 }
 
+spec fn has_room(tube: Tube, herd: [Deer], awaited: [Arrival], beds: [Bed; 4]) -> Bool {
+  beds[Int(tube)].bites_left > 0 and places_taken(tube, herd, awaited) < 2
+}
+
 // The bed with the most plants, of those that have any and have room. Of equals, it's the first.
 fn best_bed(herd: [Deer], awaited: [Arrival], beds: [Bed; 4]) -> Tube? {
+  claim if result is some(chosen) { has_room(chosen, herd, awaited, beds) }
+  claim every other: Tube {
+    if has_room(other, herd, awaited, beds) {
+      result is some(chosen) and {
+        lead = beds[Int(chosen)].standing() - beds[Int(other)].standing()
+        lead > 0 or (lead == 0 and Int(chosen) <= Int(other))
+      }
+    }
+  }
+
   var best: Tube? = none, most_plants = 0
   for tube in Tube.all {
     plants = beds[Int(tube)].standing()
@@ -258,9 +361,62 @@ fn best_bed(herd: [Deer], awaited: [Arrival], beds: [Bed; 4]) -> Tube? {
   best
 }
 
+spec fn is_free_to_choose(visitor: Deer, beds: [Bed; 4]) -> Bool {
+  beds[Int(visitor.tube)].bites_left == 0 and visitor.paces >= 26 and not visitor.is_startled()
+}
+
+// It's the same deer, except that if it was free to choose, it may have a new bed or have lain
+// down.
+spec fn has_only_chosen(before: Deer, after: Deer, beds: [Bed; 4]) -> Bool {
+  after.paces == before.paces
+    and after.eaten == before.eaten
+    and identical(after.ear, before.ear)
+    and if is_free_to_choose(before, beds) {
+      after.activity is :walking(_) | :resting
+    } else {
+      after.tube == before.tube and after.activity == before.activity
+    }
+}
+
+// The deer choose in the order that they came, so two can't take the same place.
+fn move_all_on(edit herd: List<Deer>, awaited: [Arrival], beds: [Bed; 4]) {
+  claim herd.size == old herd.size
+  claim every i, visitor in herd { has_only_chosen((old herd)[i], visitor, beds) }
+  claim herd.sum(one => one.eaten) == (old herd).sum(one => one.eaten)
+  claim every tube: Tube {
+    places_taken(tube, herd, awaited) <= max(places_taken(tube, old herd, awaited), 2)
+  }
+
+  for index in 0..herd.size {
+    invariant herd.size == old herd.size
+    invariant every i in 0..index { has_only_chosen((old herd)[i], herd[i], beds) }
+    invariant every i in index..herd.size { identical(herd[i], (old herd)[i]) }
+
+    move_on(edit herd, index, awaited, beds)
+  }
+}
+
 // The deer at this place in the herd takes another bed, if its own is bare and it's calm and in the
 // woods.
 fn move_on(edit herd: List<Deer>, index: Size, awaited: [Arrival], beds: [Bed; 4]) {
+  require index < herd.size
+
+  claim herd.size == old herd.size
+  claim every i, other in herd { i == index or identical(other, (old herd)[i]) }
+  claim has_only_chosen((old herd)[index], herd[index], beds)
+  claim if is_free_to_choose((old herd)[index], beds) {
+    if best_bed(old herd, awaited, beds) is some(chosen) {
+      herd[index].tube == chosen and herd[index].activity is :walking(_)
+    } else {
+      herd[index].activity is :resting
+    }
+  }
+
+  claim herd.sum(one => one.eaten) == (old herd).sum(one => one.eaten)
+  claim every tube: Tube {
+    places_taken(tube, herd, awaited) <= max(places_taken(tube, old herd, awaited), 2)
+  }
+
   visitor = herd[index]
   if beds[Int(visitor.tube)].is_bare() and visitor.is_in_the_woods() and not visitor.is_startled() {
     choice = best_bed(herd, awaited, beds)
@@ -278,6 +434,7 @@ fn sound_together(edit herd: List<Deer>, tubes: [Tube], now: Size) -> List<Clack
     visitor.ear.heard == (old herd)[i].ear.heard + result.map(clack => clack.tick)
       and visitor.tube == (old herd)[i].tube
       and visitor.paces == (old herd)[i].paces
+      and visitor.eaten == (old herd)[i].eaten
   }
 
   claim every clack in result {
@@ -313,6 +470,7 @@ fn sound(edit herd: List<Deer>, tube: Tube, now: Size) -> Clack {
     identical(visitor.ear, (old herd)[i].ear)
       and visitor.tube == (old herd)[i].tube
       and visitor.paces == (old herd)[i].paces
+      and visitor.eaten == (old herd)[i].eaten
   }
 
   // Each deer reacts from where it stands, to this tube, by what it had predicted.
