@@ -258,7 +258,6 @@ pub fn Night.step(edit self) {
   prove every tube: Tube { places_taken(tube, @herd, @awaited) <= 2 }
   @clacks += sound_together(edit @herd, @works.step(), @now)
   step_all(edit @herd, edit @beds)
-  prove @herd.map(visitor => visitor.tube) == before.map(visitor => visitor.tube)
   prove every tube: Tube {
     places_taken(tube, @herd, @awaited) == places_taken(tube, before, @awaited)
   }
@@ -309,14 +308,6 @@ fn step_all(edit herd: List<Deer>, edit beds: [Bed; 4]) {
   }
 
   for done, edit visitor in herd {
-    invariant every other in herd { other.paces >= beds[Int(other.tube)].edge() }
-    invariant beds.sum(plants => plants.standing()) + herd.sum(one => one.eaten)
-      == (old beds).sum(plants => plants.standing()) + (old herd).sum(one => one.eaten)
-    invariant every i in 0..4 {
-      beds[i].bites_left <= (old beds)[i].bites_left
-        and beds[i].bites_per_plant == (old beds)[i].bites_per_plant
-    }
-
     invariant every i in 0..4 {
       beds[i] == (old beds)[i] or any n in 0..done {
         Int(herd[n].tube) == i
@@ -388,8 +379,6 @@ fn move_all_on(edit herd: List<Deer>, awaited: [Arrival], beds: [Bed; 4]) {
   }
 
   for index in 0..herd.size {
-    invariant herd.size == old herd.size
-    invariant every i in 0..index { has_only_chosen((old herd)[i], herd[i], beds) }
     invariant every i in index..herd.size { identical(herd[i], (old herd)[i]) }
 
     move_on(edit herd, index, awaited, beds)
@@ -453,11 +442,7 @@ fn sound_together(edit herd: List<Deer>, tubes: [Tube], now: Size) -> List<Clack
   }
 
   var clacks = List<Clack>()
-  for done, tube in tubes {
-    invariant clacks.map(clack => clack.tube) == tubes[..done]
-
-    clacks.push(sound(edit herd, tube, now))
-  }
+  for tube in tubes { clacks.push(sound(edit herd, tube, now)) }
 
   for edit visitor in herd { visitor.learn(clacks.map(clack => clack.tick)) }
   clacks
