@@ -65,6 +65,21 @@ fn saved_in(nights: Size, player: Player) -> Int {
   List.filled_by(nights, seed => play(seed, player).surviving_plants()).sum()
 }
 
+// Plays a season to its last dawn.
+fn play_season(seed: Int, player: Player) -> Night {
+  var night = play(seed, player)
+  while night.surviving_plants() > 0 and night.number < 5 {
+    next_seed = seed + 1000 * night.number
+    night = play_from(night.following(next_seed), next_seed, player)
+  }
+
+  night
+}
+
+fn wins_in(seasons: Size, player: Player) -> Int {
+  List.filled_by(seasons, seed => play_season(seed, player).surviving_plants()).count(n => n > 0)
+}
+
 test "four different deer come in the first 32 seconds, one to each bed" (seed: Int) {
   var night = Night.new(seed)
   for _ in 0..640 { night.step() }
@@ -84,20 +99,26 @@ test "if the gates are left alone, the deer get used to it and eat everything" {
 }
 
 test "if I flip for a while and then let go, no clack disturbs a deer 25 seconds later" {
+  set_time_limit(120s)
   seed = each(0..60)
-  var night = with_tough_plants(Night.new(seed)), rng = random.new(seed)
+  var night = Night.new(seed), rng = random.new(seed)
   (lets_go, spell) = (rng.between(640, 1400), rng.between(5, 80))
-  while not night.is_over() {
-    // Half of these players flip at random, and half have a rhythm of their own to unlearn.
-    turn = if seed % 2 == 0 { rng.below(3 * spell) } else { night.now % (3 * spell) }
-    if night.now < lets_go and turn % spell == 0 { night.flip(Gate.all[turn / spell]) }
-    night.step()
-  }
 
-  late = night.clacks.filter(clack => clack.tick > lets_go + 25 * ticks.per_second)
-  expect late.size >= 4
-  for clack in late {
-    expect clack.impressions == List.filled(4, Impression { missed_by: 0, reaction: :ignores })
+  // The player does this on every night of a season, so the deer may have heard it all before.
+  for number in 1..=5 {
+    night = with_tough_plants(if number == 1 { night } else { night.following(rng.below(1000)) })
+    while not night.is_over() {
+      // Half of these players flip at random, and half have a rhythm of their own to unlearn.
+      turn = if seed % 2 == 0 { rng.below(3 * spell) } else { night.now % (3 * spell) }
+      if night.now < lets_go and turn % spell == 0 { night.flip(Gate.all[turn / spell]) }
+      night.step()
+    }
+
+    late = night.clacks.filter(clack => clack.tick > lets_go + 25 * ticks.per_second)
+    expect late.size >= 4
+    for clack in late {
+      expect clack.impressions == List.filled(4, Impression { missed_by: 0, reaction: :ignores })
+    }
   }
 }
 
@@ -195,6 +216,27 @@ test "drumming a longer pattern can come within about a plant of choosing the mo
   // These are the best that a random search found, among patterns of up to twelve keys.
   (keys, spell) = each(("DSAAADAS", 9), ("ADDSSSSADAA", 5))
   expect 1700 < saved_in(100, :drumming(keys, spell)) < 1800
+}
+
+test "choosing the moment wins nearly every season" {
+  set_time_limit(120s)
+  expect wins_in(100, :cunning) >= 95
+}
+
+test "flipping gates at random, or feeding the tubes in turn, hardly ever wins a season" {
+  set_time_limit(120s)
+  spell = each(5, 20, 40, 60, 100)
+  expect wins_in(100, each(Player.blind(spell), :in_turn(spell))) <= 2
+}
+
+test "drumming can win a season, but no more than six times in ten" {
+  set_time_limit(120s)
+
+  // The first two save the most on a single night. The rest won the most seasons in a random search
+  // of patterns of up to twelve keys.
+  (keys, spell) =
+    each(("DSAAADAS", 9), ("ADDSSSSADAA", 5), ("SDSAAD", 16), ("ADSDS", 5), ("DDA", 37))
+  expect 20 <= wins_in(100, :drumming(keys, spell)) <= 60
 }
 
 // The same dusk, but with this many plants in each bed.
