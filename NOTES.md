@@ -1,7 +1,7 @@
 # Notes
 
 ## Open questions
-None.
+- The ticket has tonight's intervals follow on from earlier nights', under the usual rules. Taken alone, that breaks rule 4. When a rhythm is kept up across two nights, the join passes for a longer pattern, and the deer is surprised once in every round for up to a whole night. So here, once its memory has cost a deer a clack that tonight's intervals alone foretold, any pattern in tonight's comes first until dawn. Until then it predicts just as the ticket says, and its guess at dawn always draws on the whole season. Is that the exception that you want?
 
 ## What must always hold
 1. A tube tips exactly when its water reaches capacity, and each tip ends in one clack.
@@ -27,7 +27,7 @@ None.
 
 ### What a deer expects
 - A deer hears every clack from the time that it comes, even while it's away, and doesn't tell the tubes apart when it learns intervals.
-- It keeps every interval that it has heard this season, and tonight's follow on from those. The gap between two nights isn't an interval.
+- It keeps every interval that it has heard this season, and tonight's follow on from those. The gap between two nights isn't an interval. Once the earlier nights' have made it miss a clack that a pattern in tonight's foretold, it puts any such pattern first until dawn.
 - Its first clack of each night surprises it fully, and so does the next if it knows no interval yet.
 - It has a new prediction as soon as it hears a clack. So a second clack just after one that it foresaw can startle it, and a far clack just before can spoil a surprise.
 - Two tubes that clack at the same moment are two clacks with no time between. A deer judges both by the prediction that it had, and the greater fright counts.

@@ -145,14 +145,15 @@ pub fn Deer.react(edit self, clacking: Tube, now: Size) -> Reaction {
   // Whatever it heard before, two rounds of a rhythm are enough, unless they end a longer pattern.
   // Then a clack that keeps time to 0.2 seconds is ignored, and one within 0.3 can't make it bolt.
   claim every beat: Beat {
-    if (old @ear).is_on_the_beat(beat, now) and not beat.is_in_longer_pattern(old @ear.intervals) {
+    if (old @ear).is_on_the_beat(beat, now)
+        and not beat.is_in_longer_pattern((old @ear).trusted()) {
       result is :ignores or (result is :flinches and beat.waver > 2 * per_second / 10)
     }
   }
 
   // No history keeps a rhythm working for good.
   claim every beat: Beat {
-    if (old @ear).is_on_the_beat(beat, now) and beat.has_outlasted_the_rest(old @ear.intervals) {
+    if (old @ear).is_on_the_beat(beat, now) and beat.has_outlasted_the_rest((old @ear).trusted()) {
       result is :ignores or (result is :flinches and beat.waver > 2 * per_second / 10)
     }
   }

@@ -456,3 +456,14 @@ test "all through a season, plants are accounted for, and deer move on only as t
     }
   }
 }
+
+test "the water's own rhythm doesn't keep working because a deer also heard it last night" {
+  (seed, player) = (each(0..10), Player.idle(each(Tube.all)))
+  first = play_from(with_tough_plants(Night.new(seed)), seed, player)
+  second = play_from(with_tough_plants(first.following(seed)), seed, player)
+  late = second.clacks.filter(clack => clack.tick > dawn / 2)
+  expect late.size >= 10
+  for clack in late {
+    expect clack.impressions == List.filled(4, Impression { missed_by: 0, reaction: :ignores })
+  }
+}

@@ -135,6 +135,7 @@ pub fn guess(intervals: [Size], memory: Size) -> Guess? {
   claim every beat: Beat {
     if beat.runs_through(intervals) and not beat.is_in_longer_pattern(intervals) {
       result is some(guessed)
+        and guessed is :repeating(_)
         and (guessed.next_interval() - intervals[intervals.size - beat.period]).abs()
           <= slack + beat.waver
     }
@@ -167,22 +168,20 @@ pub fn guess(intervals: [Size], memory: Size) -> Guess? {
 
 pub type Ear {
   pub readonly memory: Size,
-  pub readonly last_clack: Size? = none,                       // tonight's
-  pub readonly intervals: List<Size>,                          // the whole season's
-  pub readonly remembered: ProofOnly<List<Size>>,              // the intervals of earlier nights
+  pub readonly last_clack: Size? = none,  // tonight's
+  pub readonly intervals: List<Size>,  // the whole season's
+  pub readonly remembered: Size,  // how many of those are from earlier nights
+  pub readonly was_misled: Bool = false,  // by those, at a clack that tonight's alone foretold
   pub readonly heard: ProofOnly<List<Size>> = proof_only([]),  // the tick of each clack tonight
 } where memory >= 1
   claim @last_clack == @heard.last()
   // Tonight's intervals follow on from the earlier ones, with nothing for the gap between nights.
-  claim @intervals.size == @remembered.size + max(@heard.size - 1, 0)
-  claim @remembered.is_prefix_of(@intervals)
-  claim every i in 1..@heard.size {
-    @intervals[@remembered.size + i - 1] == @heard[i] - @heard[i - 1]
-  }
+  claim @intervals.size == @remembered + max(@heard.size - 1, 0)
+  claim every i in 1..@heard.size { @intervals[@remembered + i - 1] == @heard[i] - @heard[i - 1] }
 
 // It has heard nothing yet tonight, and these intervals on earlier nights.
 pub fn Ear.new(memory: Size, remembered: [Size] = []) -> Ear {
-  Ear { memory, intervals: copy remembered, remembered: proof_only(remembered) }
+  Ear { memory, intervals: copy remembered, remembered: remembered.size }
 }
 
 pub fn Ear.hear(edit self, now: Size) {
@@ -194,24 +193,68 @@ pub fn Ear.hear(edit self, now: Size) {
     @intervals == old @intervals
   }
 
-  if @last_clack is some(last) { @intervals.push(now - last) }
+  // Earlier nights can only once make it miss an exact rhythm that tonight alone would have taught.
+  claim if old @was_misled { @was_misled }
+  spec tonight = (old @intervals)[old @remembered..]
+  claim if (old self).prediction() returns expected {
+    every beat: Beat {
+      if beat.waver == 0
+          and beat.runs_through(tonight)
+          and beat.has_outlasted_the_rest(tonight)
+          and old @last_clack is some(last)
+          and now - last == tonight[tonight.size - beat.period] {
+        @was_misled or (expected is some(tick) and (now - tick).abs() <= 3 * per_second / 10)
+      }
+    }
+  }
+
+  if @last_clack is some(last) {
+    if @is_misled_about(now - last) { @was_misled = true }
+    @intervals.push(now - last)
+  }
+
   @last_clack = now
   @heard = proof_only(@heard + [now])
 }
 
+// What it makes of the whole season.
 pub fn Ear.best_guess(self) -> Guess? { guess(@intervals, @memory) }
 
+// The pattern in tonight's intervals alone, if they have one.
+fn Ear.tonights_pattern(self) -> Guess? {
+  guessed = try guess(@intervals[@remembered..], @memory)
+  if guessed is :repeating(_) { guessed } else { none }
+}
+
+fn Ear.is_misled_about(self, interval: Size) -> Bool {
+  @tonights_pattern() is some(fresh)
+    and sound_alike(fresh.next_interval(), interval)
+    and @best_guess() is some(usual)
+    and not sound_alike(usual.next_interval(), interval)
+}
+
 // The tick at which the next clack is expected.
+//
+// When a rhythm is kept up across two nights, the join usually skips part of a round. Then, once in
+// every round, all of tonight so far repeats the end of last night, and passes for a longer
+// pattern. That would keep the rhythm working all night, so a deer that's been misled puts tonight
+// first.
 pub fn Ear.prediction(self) -> Size? {
   // It has none for a night's first clack, nor for the second if it remembers no interval.
-  claim (result is none) == (@heard.size == 0 or (@heard.size == 1 and @remembered.size == 0))
+  claim (result is none) == (@heard.size == 0 or (@heard.size == 1 and @remembered == 0))
 
-  (try @last_clack) + (try @best_guess()).next_interval()
+  guessed = if @was_misled { @tonights_pattern() else @best_guess() } else { @best_guess() }
+  (try @last_clack) + (try guessed).next_interval()
+}
+
+// The intervals in which it's sure to find a rhythm.
+pub spec fn Ear.trusted(self) -> [Size] {
+  if @was_misled { @intervals[@remembered..] } else { @intervals }
 }
 
 // This rhythm has been heard for two rounds or more, and its next clack is due now.
 pub spec fn Ear.is_on_the_beat(self, beat: Beat, now: Int) -> Bool {
-  beat.runs_through(@intervals)
+  beat.runs_through(@trusted())
     and @last_clack is some(last)
     and (now - last - @intervals[@intervals.size - beat.period]).abs() <= beat.waver
 }

@@ -58,3 +58,53 @@ test "a steady run that twice ended in a pause is expected to again, until it go
   expect guess(twice, 1)?.next_interval() == 90
   expect guess(twice + [20], 1) == :repeating([20])
 }
+
+// How many of tonight's clacks it fails to foresee, from the one that ends interval `from`.
+fn surprises(remembered: [Size], tonight: [Size], from: Size) -> Size {
+  var ear = Ear.new(3, remembered), now = 0, count = 0
+  ear.hear(now)
+  for i, interval in tonight {
+    now += interval
+    if i >= from and not (ear.prediction() is some(tick) and (tick - now).abs() <= 6) { count += 1 }
+    ear.hear(now)
+  }
+
+  count
+}
+
+test "a rhythm that's kept up from last night surprises a deer once at most, wherever it comes in" {
+  pattern: List<Size> = each([14, 36, 50], [30, 90], [20, 60, 35, 110])
+  (left_off, came_in) = (each(0..pattern.size), each(0..pattern.size))
+  last_night = List.filled_by(20 * pattern.size + left_off, i => pattern[i % pattern.size])
+  tonight = List.filled_by(20 * pattern.size, i => pattern[(came_in + i) % pattern.size])
+  expect surprises(last_night, tonight, from: 2 * pattern.size) <= 1
+}
+
+test "a deer that its memory hasn't misled expects last night's pattern over tonight's shorter one" {
+  twice: List<Size> = [90, 20, 20, 20, 90, 20, 20, 20]
+  expect surprises(twice, twice, from: 0) == 0
+}
+
+test "a deer goes by the whole season until that costs it a clack that tonight alone foretold" (
+  seed: Int,
+) {
+  // With only three lengths of interval, patterns of all kinds come and go.
+  var rng = random.new(seed), now = 0, was_misled = false
+  all = List.filled_by(40, _ => Size(20 + 30 * rng.below(3)))
+  dusk = rng.below(30)
+  var ear = Ear.new(4, all[..dusk])
+  ear.hear(now)
+  for i in dusk..40 {
+    (usual, fresh) = (guess(all[..i], 4), guess(all[dusk..i], 4))
+    has_pattern = fresh is some(:repeating(_))
+    expected = if was_misled and has_pattern { fresh } else { usual }
+    expect ear.prediction() == expected.map(guessed => now + guessed.next_interval())
+    expect ear.best_guess() == usual
+    if has_pattern and fresh?.next_interval() == all[i] and usual?.next_interval() != all[i] {
+      was_misled = true
+    }
+
+    now += all[i]
+    ear.hear(now)
+  }
+}
