@@ -229,14 +229,22 @@ test "flipping gates at random, or feeding the tubes in turn, hardly ever wins a
   expect wins_in(100, each(Player.blind(spell), :in_turn(spell))) <= 2
 }
 
-test "drumming can win a season, but no more than six times in ten" {
+test "ordinary drumming can win a season, but no more than six times in ten" {
   set_time_limit(120s)
 
-  // The first two save the most on a single night. The rest won the most seasons in a random search
-  // of patterns of up to twelve keys.
+  // The first two save the most on a single night. The last is the best that slow/drummers.stet
+  // finds.
   (keys, spell) =
-    each(("DSAAADAS", 9), ("ADDSSSSADAA", 5), ("SDSAAD", 16), ("ADSDS", 5), ("DDA", 37))
+    each(("DSAAADAS", 9), ("ADDSSSSADAA", 5), ("SDSAAD", 16), ("ADSDS", 5), ("DDA", 37), ("DS", 55))
   expect 20 <= wins_in(100, :drumming(keys, spell)) <= 60
+}
+
+test "the best drumming that's been found wins about two seasons in three" {
+  set_time_limit(120s)
+
+  // These won the most in a random search of patterns of up to twelve keys.
+  (keys, spell) = each(("ASSAAADDDDAD", 15), ("DAASSSSASSA", 3), ("SSDDDA", 5))
+  expect 60 < wins_in(100, :drumming(keys, spell)) < 70
 }
 
 // The same dusk, but with this many plants in each bed.
