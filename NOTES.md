@@ -39,15 +39,18 @@
 - A deer that flinches stands still for up to two seconds. One that bolts runs further the more frightened it is, and then walks back.
 - A deer whose bed is bare, and that isn't startled, walks out to the woods at its usual pace, facing that way. It hears and reacts as ever.
 - At or past the edge of the woods, and not startled, it takes the bed with the most plants among those that have any and have fewer than two deer. Ties go upper left, upper right, lower left, lower right. It starts in as far from the new stone as it was from the old. If no bed has room, it lies down in the woods.
-- A deer that has yet to come counts for the bed that it was drawn for. If that bed is bare, it chooses as it comes.
+- A deer that has yet to come counts for the bed that it was drawn for. If that bed is bare, it chooses as it comes. Deer that are ready at once choose in the order that they came.
 - Two deer at one bed both eat from its outermost plant, which is credited to whichever takes its last bite.
 
 ### The screen
 - The screen always shows which night it is. A night waits while the window is too small, and the gates can't be flipped in a pause.
-- Each deer keeps one lane all night, whose arrow and forecast follow its present bed. Two deer at one bed can both be seen, and each has its own caption.
+- Each deer keeps the lane of the bed that it was drawn for. Its arrow and forecast follow its present bed, which for a deer that has lain down is the one that it left.
+- Two deer at one bed are drawn at least four columns apart, with the further or slower one behind, and each has its own caption and remark. That shift, like turning to face the woods, doesn't change how far a deer is from a clack.
+- A deer in the woods shows no remark.
 - The remark over a deer's head is for its strongest reaction in the last 1.2 seconds, and a mark in its lane has the color of its strongest in that quarter of a second.
 - Dawn counts the survivors out of that dusk's plants, and lists all four deer, even one that hadn't come. A deer's guess draws on the whole season, and its record counts only that night.
+- Dawn's verdict goes by the share of that dusk's plants that survived.
 - Dawn counts a bolt each time that a deer started running. A fright on the run may send it further, but isn't another bolt.
 - Dawn lists the first six intervals of a longer pattern, beginning with the one that's due next.
 - Enter at dawn shows the next dusk's garden, uncovered, with how fast the deer now eat, and waits for Space.
-- A season's last dawn also says whether it was won, and gives each night's count and the best season. Enter there goes to the first dusk of a new season.
+- A season's last dawn also says whether it was won, and gives each night's count and the best season. Enter there goes to the first dusk of a new season, which is uncovered too. The card only shows at the start and in a pause.

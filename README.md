@@ -1,6 +1,6 @@
 # The Deer Get Used to It
 
-A game for the terminal. Four deer are coming for your 24 plants, and all you have is one spring and four bamboo tubes that tip when they're full and fall back with a clack. A clack startles a deer that's close by and didn't expect it, but deer soon learn any rhythm. Dawn comes after two minutes, with a count of the plants that survived and each deer's best guess at your rhythm.
+A game for the terminal. Four deer are coming for your 24 plants, and all you have is one spring and four bamboo tubes that tip when they're full and fall back with a clack. A clack startles a deer that's close by and didn't expect it, but deer soon learn any rhythm. Dawn comes after two minutes, with a count of the plants that survived and each deer's best guess at your rhythm. Keep a plant alive for five nights to win the season.
 
     stet build
     tmp/main
@@ -11,7 +11,7 @@ It needs a terminal of at least 79 columns and 24 rows, with Unicode and 256 col
 |-|-|
 | A, S, D | Flip the left, middle and right gates |
 | Space | Begins the night, pauses it or goes on |
-| Enter | Plays another night, at dawn |
+| Enter | Goes on from dawn to the next dusk |
 | Q | Quits |
 
 ## How to play
@@ -21,7 +21,9 @@ Each deer has a lane at the bottom of the screen, in which time runs from left t
 
     ↖ Stag       ●  ●      ●         ●  ● │▂···◆····▂▂▂▂▂▂▂▂▆▆▆▆▆▆▆▆▆▆▆▆▆▆▆▆▆▆▆▆▆
 
-The line is now, `●` is a clack that it heard, and `◆` is when it expects the next. The rest says what it would do, from where it stands, if the tube by its bed clacked then: ignore it (`·`), flinch (`▂`) or bolt (`▆`).
+The line is now, `●` is a clack that it heard, and `◆` is when it expects the next. The rest says what it would do, from where it stands, if the tube by its bed clacked then: ignore it (`·`), flinch (`▂`) or bolt (`▆`). The arrow points to that bed.
+
+What you lose matters tomorrow. At each dusk the survivors are whole again and a bed with one to five plants grows one more, but a bare bed stays bare. Its deer goes back to the woods, and comes in at the fullest bed that has fewer than two. The deer remember the intervals of earlier nights, and a plant that takes them 8 seconds on the first night takes 4 on the fifth. When the last plant goes, the season is lost.
 
 ## What's proved
 The proofs are about the rules, and stop short of the screen and the keys. They don't rule out a panic.
@@ -31,15 +33,24 @@ The proofs are about the rules, and stop short of the screen and the keys. They 
 - A clack within 0.3 seconds of a deer's prediction doesn't frighten it. One whose stone is nearer to its nose, or that's further from the time it predicted, never frightens it less. That holds between any two deer and tubes, so nothing else counts.
 - A deer in its bed bolts if that bed's tube clacks five seconds or more from its prediction, or before it has one. It ignores any clack from over 42 columns away.
 - Those rules hold when tubes clack together too, since a deer judges each by the prediction that it had before any of them.
-- Whatever a deer heard before, once it has heard two rounds of a rhythm it ignores the next clack, if each interval is within 0.2 seconds of the one a round earlier. Within 0.3 seconds, it flinches at most.
-  - The exception is a rhythm that's only the end of a longer pattern, which the deer has also just heard twice over. That can't happen once the rhythm has had its two rounds and as many clacks again as came before it.
+- Whatever a deer heard before, once it has heard two rounds of a rhythm in one night it ignores the next clack, if each interval is within 0.2 seconds of the one a round earlier. Within 0.3 seconds, it flinches at most.
+  - The exception is a rhythm that's only the end of a longer pattern, which the deer has also just heard twice over. That can't happen once the rhythm has had its two rounds and as many clacks again as came before it that season.
+  - For an exact rhythm, count only what came before it that night. Past that point, what the deer remembers of earlier nights can make it miss the beat only once in a night.
+- A deer has no prediction for its first clack of a night, and learns no interval for the gap between nights.
 - If a deer guesses a pattern, it has just heard that pattern twice over, to within 0.3 seconds.
-- A bed only loses a bite to a deer that's grazing at its outer edge, and that no clack has just startled. Nothing grows back, and the count is of just the plants that have a bite left.
+- A bed only loses a bite to a deer that's grazing at its outer edge, and that no clack has just startled. Nothing grows back during a night, and the count is of just the plants that have a bite left.
+- A night's starting plants are exactly those still standing plus those credited to the deer. A deer is credited just when it takes a plant's last bite.
+- No bed ever has more than two deer, counting those that have yet to come. A deer only changes beds out of sight, and only from a bare one.
+- When a deer chooses, it takes the bed with the most plants among those that have any and have room, with ties going upper left, upper right, lower left, lower right. It keeps its distance from the stone, and lies down only if no bed has room.
+- At the next dusk every plant is whole, a bed with one to five has one more, and the others have as many as before.
+- A night ends after two minutes or when no plant is left, and not otherwise. The season is lost just when no plant is left, and won just when one is left at the fifth dawn.
 - The water and the deer stand still before the night begins, in a pause and at dawn.
 
 ## What's only tested
-- That gates and channels lead where they're drawn, that each tube's channel is the one beneath it, and that deer, plants and stones are drawn where the rules have them.
-- That the water falls into a rhythm when you let go, and how soon that stops working. In 60 simulated nights, no clack disturbed a deer more than 25 seconds after the player let go.
+- That gates and channels lead where they're drawn, that each tube's channel is the one beneath it, and that deer, plants and stones are drawn where the rules have them. The exception is a deer that its companion would hide, which is drawn up to four columns further out.
+- That the water falls into a rhythm when you let go, and how soon that stops working. In 60 simulated seasons, no clack disturbed a deer more than 25 seconds after the player let go. In a one-off run of 1,500, eight had a single later surprise, from the exception above.
 - What a deer expects when it hears no pattern, when it comes, how fast it walks and eats, that it eats from right beside a plant, and how long it stands or runs after a fright.
-- That timing pays, on average and for the simulated players that were tried. One who picks each moment saves over 18 of the 24 plants, and one who does nothing saves none. Flipping at random saves under 12, but drumming a few keys in turn without looking can save more: about 12 for S, D, A with 2.5 seconds between keys, and nearly 16 for the best that slow/drummers.stet finds among patterns of up to four keys. Longer patterns do better still: D, S, A, A, A, D, A, S with 0.45 seconds between keys saves over 17. Another blind player might do better, and so might any of them on a single night.
-- The keys and what's on the screen, including each deer's remarks, and the count and each deer's own guess and record at dawn. The only colors that are tested are those of the water inside a tube and of the clacks in a lane.
+- That each deer gets its own memory back on the next night and loses it in a new season, and that it does walk out from a bare bed and choose as soon as it may.
+- That timing pays, on average and for the simulated players that were tried. One who picks each moment saves over 18 of the 24 plants, and one who does nothing saves none. Flipping at random saves under 12, but drumming a few keys in turn without looking can save more: nearly 12 for S, D, A with 2.5 seconds between keys, and nearly 16 for the best that slow/drummers.stet finds among patterns of up to four keys. Longer patterns do better still: D, S, A, A, A, D, A, S with 0.45 seconds between keys saves over 17. Another blind player might do better, and so might any of them on a single night.
+- That timing wins more seasons. Of 100, the player who picks each moment wins them all, and one who flips at random wins none. Drumming wins up to 54 with the patterns that slow/drummers.stet tries, and 66 with the best longer one that a random search found: A, S, S, A, A, A, D, D, D, D, A, D with 0.75 seconds between keys.
+- The keys and what's on the screen, including each deer's remarks, two deer at one bed, the count and each deer's own guess and record at dawn, and a season's counts and the best season. The only colors that are tested are those of the water inside a tube, of the clacks in a lane and of a deer's coat as it leaves.
