@@ -1,5 +1,4 @@
 // One night in the garden, from dusk to dawn, and what it leaves for the next.
-import arrays
 import random
 import ./bed { Bed }
 import ./deer { Deer, Kind, Reaction }
@@ -98,7 +97,8 @@ pub fn Night.following(self, seed: Int) -> Night {
   }
 
   number = @number + 1
-  beds = arrays.map(@beds, plants => plants.regrown(bites_per_plant(number)))
+  var beds = @beds
+  for edit plants in beds { plants = plants.regrown(bites_per_plant(number)) }
   at_dusk(number, beds, veterans: @all_deer(), seed)
 }
 

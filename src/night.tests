@@ -247,9 +247,15 @@ test "the best drumming that's been found wins about two seasons in three" {
   expect 60 < wins_in(100, :drumming(keys, spell)) < 70
 }
 
+fn beds_with(plants: [Size; 4], bites: Size) -> [Bed; 4] {
+  var beds = [Bed.new(0, bites); 4]
+  for i, count in plants { beds[i] = Bed.new(count, bites) }
+  beds
+}
+
 // The same dusk, but with this many plants in each bed.
 pub fn with_plants(dusk: Night, plants: [Size; 4]) -> Night {
-  beds = arrays.map(plants, count => Bed.new(count, bites_per_plant(dusk.number)))
+  beds = beds_with(plants, bites_per_plant(dusk.number))
   Night { ..dusk, beds, plants_at_dusk: plants.sum() }
 }
 
@@ -369,7 +375,7 @@ pub fn with_herd(tubes: [Tube; 4], plants: [Size; 4]) -> Night {
     visitor = moved
   }
 
-  beds = arrays.map(plants, count => Bed.new(count, bites_per_plant: dawn))
+  beds = beds_with(plants, bites: dawn)
   Night { ..night, beds, plants_at_dusk: plants.sum() }
 }
 

@@ -1,4 +1,3 @@
-import arrays
 import random
 import ./game { playing, skip_to }
 import ./helpers { style_at }
@@ -443,9 +442,9 @@ fn Screen.play_season(edit self, counts: [Size]) {
     if i > 0 { @press("\r") }
     @press(" ")
     whole = @game.tonight.beds[0].bites_per_plant
-    @end_night_with(
-      arrays.map([0, 6, 12, 18], before => Size((count - before).clamp(0, 6) * whole))
-    )
+    var bites: [Size; 4] = [0; 4]
+    for bed in 0..4 { bites[bed] = (count - 6 * bed).clamp(0, 6) * whole }
+    @end_night_with(bites)
   }
 }
 
