@@ -2,7 +2,7 @@ import random
 import ./game { playing, skip_to }
 import ./helpers { style_at }
 import ./layout { Channel, Tube }
-import ./deer
+import ./deer { Kind }
 import ./night { Night }
 import ./sprites
 
@@ -484,4 +484,41 @@ test "the best season has the most nights survived, and then the most plants" {
     expect screen.text().contains("Your best season was {best}.")
     screen.press("\r")
   }
+}
+
+// The rows above the lanes and their legend.
+const garden_rows = 19
+
+// What's drawn in the garden in this deer's coat, with a line for each row that has any of it.
+fn seen_of(kind: Kind, frame: Frame) -> List<Text> {
+  frame.runs()[..garden_rows]
+    .map(runs => runs.filter(run => run.style == ink.coat(kind)).map(run => run.text).join(""))
+    .filter(line => not line.is_empty())
+}
+
+fn is_said_to_be_away(kind: Kind, frame: Frame) -> Bool {
+  frame.text().contains("{kind.title} is away")
+}
+
+test "a deer that leaves a bare bed and lies down isn't seen from when it's away until dawn" {
+  set_time_limit(120s)
+
+  // The opposite corner has the last two plants, and two deer. The fourth deer has a bare bed too.
+  (index, bare) = (each(0..4), each(0..4))
+  var tubes = [Tube.all[3 - bare]; 4], plants: [Size; 4] = [0; 4]
+  tubes[index] = Tube.all[bare]
+  tubes[3 - index] = Tube.all[(bare + 2) % 4]
+  plants[3 - bare] = 2
+  var tonight = night.with_herd(tubes, plants)
+  kind = tonight.herd[index].kind
+  while not is_said_to_be_away(kind, picture(playing(tonight))) { tonight.step() }
+  while not tonight.is_over() {
+    frame = picture(playing(tonight))
+    expect is_said_to_be_away(kind, frame)
+    expect seen_of(kind, frame) == []
+    expect not frame.text().contains("z")
+    tonight.step()
+  }
+
+  expect tonight.herd[index].activity is :resting and tonight.herd[index].tube == Tube.all[bare]
 }
