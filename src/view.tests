@@ -1,7 +1,7 @@
 import random
 import ./game { playing, skip_to }
 import ./helpers { style_at }
-import ./layout { Channel, Tube }
+import ./layout { Channel, Point, Tube, at }
 import ./deer { Kind }
 import ./night { Night }
 import ./sprites
@@ -521,4 +521,59 @@ test "a deer that leaves a bare bed and lies down isn't seen from when it's away
   }
 
   expect tonight.herd[index].activity is :resting and tonight.herd[index].tube == Tube.all[bare]
+}
+
+// The cells of the garden that have this deer's coat.
+fn cells_of(kind: Kind, frame: Frame) -> List<Point> {
+  var cells = List<Point>()
+  for row, runs in frame.runs()[..garden_rows] {
+    var column = 0
+    for run in runs {
+      width = run.text.char_count()
+      if run.style == ink.coat(kind) { cells += List.filled_by(width, i => at(column + i, row)) }
+      column += width
+    }
+  }
+
+  cells
+}
+
+// Checks the whole picture against where the rules have each deer.
+fn expect_deer_in_their_places(tonight: Night) {
+  frame = picture(playing(tonight))
+  for visitor in tonight.herd {
+    cells = cells_of(visitor.kind, frame)
+    is_away = is_said_to_be_away(visitor.kind, frame)
+    expect is_away == (visitor.paces >= 26)
+    if is_away { expect cells == [] }
+
+    // It's nine columns long and four rows tall. A companion in front may move it four further out.
+    is_in_front = tonight.companion_of(visitor).map(other => other.paces > visitor.paces) else true
+    furthest = visitor.paces + if is_in_front { 8 } else { 12 }
+    stone = visitor.tube.stone()
+    for cell in cells {
+      expect visitor.paces <= (cell.column - stone.column) * visitor.tube.side.outward <= furthest
+      expect 1 <= stone.row - cell.row <= 4
+    }
+
+    if is_in_front and not is_away { expect not cells.is_empty() }
+  }
+}
+
+test "all through a season, a deer is seen only where it is, and not at all while it's away" (
+  seed: Int,
+  is_idle: Bool,
+) {
+  set_time_limit(120s)
+  var game = Game.new(seed), rng = random.new(seed)
+  spell = rng.between(5, 60)
+  while game.best is none {
+    game.go_on()
+    game.toggle()
+    while game.phase is :playing {
+      if rng.below(25) == 0 { expect_deer_in_their_places(game.tonight) }
+      if not is_idle and rng.below(spell) == 0 { game.flip(Gate.all[rng.below(3)]) }
+      game.step()
+    }
+  }
 }
