@@ -15,7 +15,7 @@ pub fn draw(edit frame: Frame, tonight: Night) {
   sprites.draw(edit frame, sprites.pine_bough, at(61, 4), :right, ink.moss)
   for tube in Tube.all { draw_bed(edit frame, tube, tonight.bed_by(tube)) }
   for visitor in tonight.herd.sorted_by(visitor => -shown_paces(visitor, tonight)) {
-    draw_deer(edit frame, visitor, tonight)
+    if not visitor.is_in_the_woods() { draw_deer(edit frame, visitor, tonight) }
   }
 }
 
@@ -58,7 +58,7 @@ fn draw_deer(edit frame: Frame, visitor: Deer, tonight: Night) {
   (side, paces) = (visitor.tube.side, shown_paces(visitor, tonight))
   if faces_the_woods(visitor, tonight.bed_by(visitor.tube)) {
     // It turns on the spot, so its nose is where its tail was.
-    nose = visitor.tube.path(paces + sprite[0].char_count() - 1)
+    nose = visitor.tube.path(paces + sprites.deer_columns - 1)
     sprites.draw(edit frame, sprite, nose, side.opposite(), ink.coat(visitor.kind))
   } else {
     sprites.draw(edit frame, sprite, visitor.tube.path(paces), side, ink.coat(visitor.kind))

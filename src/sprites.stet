@@ -17,6 +17,9 @@ pub table crown(kind: Kind) -> Str {
   :stag => "╚╦╝"
 }
 
+// From its tail to its nose, in any pose.
+pub const deer_columns = 9
+
 pub fn of_deer(visitor: Deer, now: Size) -> [Text; 4] {
   top = crown(visitor.kind)
   body = if visitor.kind is :fawn { "▀▓▓▓▓▓" } else { "▀█████" }
