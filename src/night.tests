@@ -481,3 +481,11 @@ test "the water's own rhythm doesn't keep working because a deer also heard it l
     expect clack.impressions == List.filled(4, Impression { missed_by: 0, reaction: :ignores })
   }
 }
+
+// The same night, but the deer at this place in the herd has already walked out from its bare bed.
+pub fn with_head_start(tonight: Night, index: Size) -> Night {
+  var night = tonight
+  edit visitor = night.herd[index]
+  while not visitor.is_in_the_woods() { visitor.step(edit night.beds[Int(visitor.tube)]) }
+  night
+}

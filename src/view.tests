@@ -577,3 +577,81 @@ test "all through a season, a deer is seen only where it is, and not at all whil
     }
   }
 }
+
+test "of a deer that lies down as it comes, only its caption and its lane appear" {
+  dusk = night.with_plants(Night.new(1).following(each(0..5)), [0, 0, 0, 3])
+  var tonight = night.with_draw(dusk, [:lower_left, :upper_right, :lower_right, :upper_left])
+  kind = tonight.all_deer()[1].kind
+  while tonight.herd.size < 2 {
+    expect not picture(playing(tonight)).text().contains(kind.title)
+    tonight.step()
+  }
+
+  expect tonight.herd[1].activity is :resting
+  while not tonight.is_over() {
+    frame = picture(playing(tonight))
+    text = frame.text()
+    expect half_of(text.lines()[10], :upper_right).contains("{kind.title} is away")
+    expect text.lines()[21].starts_with(" ↗ {kind.title}")
+    expect seen_of(kind, frame) == [] and not text.contains("z")
+    tonight.step()
+  }
+}
+
+test "of two deer that leave one bed, the one that has lain down isn't drawn through the other" {
+  both = night.with_herd([:upper_left, :upper_left, :lower_right, :lower_right], [0, 0, 0, 2])
+  var tonight = night.with_head_start(both, index: 0)
+  while tonight.herd[1].paces < 15 { tonight.step() }
+  expect tonight.herd[0].activity is :resting
+  walking = picture(playing(tonight)).text()
+  expect walking.lines()[5..=8].map(line => line.char_list()[..12].map(c => "{c}").join("")) == [
+    "   ╚╦╝      ",
+    "  ▄██       ",
+    "    ▀█████▀ ",
+    "     ││ ││  ",
+  ]
+
+  expect walking.contains("Fawn is away") and walking.contains("Stag would")
+
+  while tonight.herd[1].activity is not :resting { tonight.step() }
+  frame = picture(playing(tonight))
+  for kind in [Kind.fawn, :stag] {
+    expect is_said_to_be_away(kind, frame) and seen_of(kind, frame) == []
+  }
+}
+
+test "a deer at the edge of the woods flinches in its lane, and isn't seen in the garden" {
+  var tonight =
+    night.with_herd([:upper_left, :lower_right, :lower_left, :lower_right], [0, 0, 0, 2])
+  while tonight.now < 900 { tonight.step() }
+  var activities = List<deer.Activity>()
+  while tonight.now < 1100 {
+    // This holds the upper left tube back until five seconds after the fawn expects a clack.
+    if tonight.now is 900 | 997 { tonight.flip(:left) }
+    prediction = tonight.herd[0].ear.prediction()
+    tonight.step()
+    frame = picture(playing(tonight))
+    expect tonight.herd[0].paces == 26 and is_said_to_be_away(:fawn, frame)
+    expect seen_of(:fawn, frame) == [] and not frame.text().lines()[4].contains("?!")
+    if tonight.now is 1049 | 1050 | 1100 { activities.push(tonight.herd[0].activity) }
+    if tonight.now != 1050 { continue }
+    expect prediction == 950 and tonight.clacks.last()?.tube == :upper_left
+    lane = 20 + Int(tonight.herd[0].drawn_for)
+    expect frame.text().lines()[lane].char_list()[39] == '●'
+    expect style_at(frame, 39, lane) == ink.mood(:flinches)
+  }
+
+  expect activities is [:resting, :frozen(_), :resting]
+}
+
+test "a deer that's lying in the woods when the last plant goes lies down in its portrait" {
+  tonight = night.with_herd([:lower_right, :upper_left, :lower_right, :lower_left], [0, 0, 0, 1])
+  var game = playing(tonight)
+  while game.phase is :playing { game.step() }
+  expect game.tonight.surviving_plants() == 0 and game.tonight.herd[1].activity is :resting
+  expect picture(game).text().lines()[13..16] == [
+    "    z  ╚╦╝    Stag: “2.5, 0.7, 1.8 seconds, and again.”",
+    "        ██▄   ●─────────●─●───────●─────────●─●───────●─────────●─●───────●─",
+    "  ▀█████▀     Ate 0 plants, bolted 0 times, and saw 44 of 50 clacks coming.",
+  ]
+}
