@@ -655,3 +655,31 @@ test "a deer that's lying in the woods when the last plant goes lies down in its
     "  ▀█████▀     Ate 0 plants, bolted 0 times, and saw 44 of 50 clacks coming.",
   ]
 }
+
+test "the same keys at the same moments give the same season, whether or not it's drawn" {
+  set_time_limit(120s)
+  var screen = Screen.at_dusk(), unseen = Game.new(1), has_lain_down = false
+  while unseen.best is none {
+    screen.press("\r")
+    screen.press(" ")
+    unseen.go_on()
+    unseen.toggle()
+    while unseen.phase is :playing {
+      if unseen.tonight.now % 50 == 49 {
+        gate = Gate.all[unseen.tonight.now / 50 % 3]
+        screen.press("{gate_key(gate)}")
+        unseen.flip(gate)
+      }
+
+      screen.wait(1)
+      unseen.step()
+      if unseen.tonight.herd.any(visitor => visitor.activity is :resting) { has_lain_down = true }
+    }
+
+    expect screen.game.tonight.clacks == unseen.tonight.clacks
+    expect screen.text() == Screen { ..Screen.at_dusk(), game: unseen }.text()
+  }
+
+  expect has_lain_down
+  expect unseen.counts.map(count => count.survivors) == [9, 4, 2, 0]
+}
