@@ -1,7 +1,7 @@
 # Notes
 
 ## Open questions
-- The ticket has tonight's intervals follow on from earlier nights', under the usual rules. Taken alone, that breaks rule 4. When a rhythm is kept up across two nights, the join passes for a longer pattern, and the deer is surprised once in every round for up to a whole night. So here, once its memory has cost a deer a clack that tonight's intervals alone foretold, any pattern in tonight's comes first until dawn. Until then it predicts just as the ticket says, and its guess at dawn always draws on the whole season. Is that the exception that you want?
+None.
 
 ## What must always hold
 1. A tube tips exactly when its water reaches capacity, and each tip ends in one clack.
@@ -13,6 +13,8 @@
 7. A night's starting plants are exactly its survivors plus those credited to the deer, and nothing grows back during a night.
 8. No bed with plants ever has more than two deer, and a deer only changes beds out of sight.
 9. Choosing my moments wins a season more often than flipping gates blindly does.
+10. No part of a deer is seen in the garden while its caption says that it's away.
+11. Given the same draw of deer, the same keys at the same moments give the same season.
 
 ## Other rules
 ### The season
@@ -27,7 +29,7 @@
 
 ### What a deer expects
 - A deer hears every clack from the time that it comes, even while it's away, and doesn't tell the tubes apart when it learns intervals.
-- It keeps every interval that it has heard this season, and tonight's follow on from those. The gap between two nights isn't an interval. Once the earlier nights' have made it miss a clack that a pattern in tonight's foretold, it puts any such pattern first until dawn.
+- It keeps every interval that it has heard this season, and tonight's follow on from those. The gap between two nights isn't an interval. Once the earlier nights' have made it miss a clack that a pattern in tonight's foretold, it puts any such pattern first until dawn, which keeps rule 4 true of a rhythm that's kept up across nights.
 - Its first clack of each night surprises it fully, and so does the next if it knows no interval yet.
 - It has a new prediction as soon as it hears a clack. So a second clack just after one that it foresaw can startle it, and a far clack just before can spoil a surprise.
 - Two tubes that clack at the same moment are two clacks with no time between. A deer judges both by the prediction that it had, and the greater fright counts.
@@ -46,9 +48,10 @@
 - The screen always shows which night it is. A night waits while the window is too small, and the gates can't be flipped in a pause.
 - Each deer keeps the lane of the bed that it was drawn for. Its arrow and forecast follow its present bed, which for a deer that has lain down is the one that it left.
 - Two deer at one bed are drawn at least four columns apart, with the further or slower one behind, and each has its own caption and remark. That shift, like turning to face the woods, doesn't change how far a deer is from a clack.
-- A deer in the woods shows no remark.
+- A deer at or past the edge of the woods isn't drawn in the garden, whatever it's doing, and shows no remark. Its caption says that it's away, and it keeps its lane.
 - The remark over a deer's head is for its strongest reaction in the last 1.2 seconds, and a mark in its lane has the color of its strongest in that quarter of a second.
 - Dawn counts the survivors out of that dusk's plants, and lists all four deer, even one that hadn't come. A deer's guess draws on the whole season, and its record counts only that night.
+- Every deer has its portrait at dawn, lying down if that's how its night ended.
 - Dawn's verdict goes by the share of that dusk's plants that survived.
 - Dawn counts a bolt each time that a deer started running. A fright on the run may send it further, but isn't another bolt.
 - Dawn lists the first six intervals of a longer pattern, beginning with the one that's due next.
