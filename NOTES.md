@@ -1,7 +1,7 @@
 # Notes
 
 ## Open questions
-None.
+- Where should a deer that's been scared off twice go, if the next bed clockwise that has plants already has two deer? The ticket sends it there, but rule 8 allows no third. As built, it passes over that bed as it would a bare one, and walks back to its own if no other has both plants and room.
 
 ## What must always hold
 1. A tube tips exactly when its water reaches capacity, and each tip ends in one clack.
@@ -15,6 +15,8 @@ None.
 9. Choosing my moments wins a season more often than flipping gates blindly does.
 10. No part of a deer is seen in the garden while its caption says that it's away.
 11. Given the same draw of deer, the same keys at the same moments give the same season.
+12. A deer never gives up a bed that has plants until it has bolted from it twice that night.
+13. Changing beds doesn't change what a deer remembers, or when it expects the next clack.
 
 ## Other rules
 ### The season
@@ -39,8 +41,10 @@ None.
 ### Where a deer goes
 - The same four deer come in the first 32 seconds of each night, one drawn for each bed. Which goes where, and when, is drawn afresh each night.
 - A deer that flinches stands still for up to two seconds. One that bolts runs further the more frightened it is, and then walks back.
+- A deer counts its bolts at its present bed, one each time that it starts running, whichever tube caused it. The count starts again when its second run ends, whenever it takes another bed, and at each dusk.
+- As that second run ends, it takes the next bed clockwise that has any plants and fewer than two deer, and starts in as far from the new stone as it was from the old. Clockwise is upper left, upper right, lower right, lower left. If there's no such bed, it walks back to its own. If its own is bare by then, it chooses as any deer from a bare bed does.
 - A deer whose bed is bare, and that isn't startled, walks out to the woods at its usual pace, facing that way. It hears and reacts as ever.
-- At or past the edge of the woods, and not startled, it takes the bed with the most plants among those that have any and have fewer than two deer. Ties go upper left, upper right, lower left, lower right. It starts in as far from the new stone as it was from the old. If no bed has room, it lies down in the woods.
+- At or past the edge of the woods, and not startled, a deer whose bed is bare takes the bed with the most plants among those that have any and have fewer than two deer. Ties go upper left, upper right, lower left, lower right. It starts in as far from the new stone as it was from the old. If no bed has room, it lies down in the woods.
 - A deer that has yet to come counts for the bed that it was drawn for. If that bed is bare, it chooses as it comes. Deer that are ready at once choose in the order that they came.
 - Two deer at one bed both eat from its outermost plant, which is credited to whichever takes its last bite.
 
@@ -53,7 +57,7 @@ None.
 - Dawn counts the survivors out of that dusk's plants, and lists all four deer, even one that hadn't come. A deer's guess draws on the whole season, and its record counts only that night.
 - Every deer has its portrait at dawn, lying down if that's how its night ended.
 - Dawn's verdict goes by the share of that dusk's plants that survived.
-- Dawn counts a bolt each time that a deer started running. A fright on the run may send it further, but isn't another bolt.
+- Dawn counts a bolt each time that a deer started running that night, at any bed. A fright on the run may send it further, but isn't another bolt.
 - Dawn lists the first six intervals of a longer pattern, beginning with the one that's due next.
 - Enter at dawn shows the next dusk's garden, uncovered, with how fast the deer now eat, and waits for Space.
 - A season's last dawn also says whether it was won, and gives each night's count and the best season. Enter there goes to the first dusk of a new season, which is uncovered too. The card only shows at the start and in a pause.
