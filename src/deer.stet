@@ -47,8 +47,9 @@ pub type Deer {
   pub readonly ear: Ear,
   pub readonly paces: Size = woods_paces,  // from that tube's stone
   pub readonly activity: Activity = :walking(0),
-  pub readonly flights: Size = 0,  // how many times it has started running
-  pub readonly eaten: Size = 0,    // how many plants it has taken the last bite of
+  pub readonly flights: Size = 0,       // how many times it has started running
+  pub readonly flights_here: Size = 0,  // how many of those count against its present bed
+  pub readonly eaten: Size = 0,         // how many plants it has taken the last bite of
 }
 
 // `remembered` is the intervals that it heard on earlier nights.
@@ -121,7 +122,17 @@ pub proof fn nearer_and_less_expected_is_no_less_frightening(worse: Encounter, m
 // Reacts to a clack. Its prediction stands until it learns from that clack.
 pub fn Deer.react(edit self, clacking: Tube, now: Size) -> Reaction {
   claim result == reaction_to((old self).fright_from(clacking, now))
-  claim identical(self, Deer { ..old self, activity: @activity, flights: @flights })
+  claim identical(self, Deer {
+    ..old self,
+    activity: @activity,
+    flights: @flights,
+    flights_here: @flights_here,
+  })
+
+  // It counts a bolt just when it starts running, both for dawn and against its bed.
+  claim @flights - old @flights
+    == if old @activity is not :fleeing(_) and @activity is :fleeing(_) { 1 } else { 0 }
+  claim @flights_here - old @flights_here == @flights - old @flights
 
   // It does as that reaction says, for as long as this fright or what's left of an earlier one.
   spec fright_felt = (old self).fright_from(clacking, now)
@@ -168,7 +179,10 @@ pub fn Deer.react(edit self, clacking: Tube, now: Size) -> Reaction {
 
   felt = @fright_from(clacking, now)
   reaction = reaction_to(felt)
-  if reaction is :bolts and @activity is not :fleeing(_) { @flights += 1 }
+  if reaction is :bolts and @activity is not :fleeing(_) {
+    @flights += 1
+    @flights_here += 1
+  }
 
   // Each point of fright is a tick of standing still, or a pace of flight. A second clack never
   // cuts short what the first one began.
@@ -237,10 +251,12 @@ fn Deer.walk(edit self, ticks: Size, outward: Int) {
   @activity = :walking(ticks % @kind.ticks_per_pace)
 }
 
-// Starts in toward the bed by this tube, or lies down if there's none to go to.
+// Starts in toward the bed by this tube, or lies down if there's none to go to. Its earlier bolts
+// don't count against that bed.
 pub fn Deer.go_to(edit self, choice: Tube?) {
   proved require @is_in_the_woods() and not @is_startled()
 
   @tube = choice else @tube
+  @flights_here = 0
   @activity = if choice is none { :resting } else { :walking(0) }
 }

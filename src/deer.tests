@@ -117,3 +117,23 @@ test "a deer walks out from a bare bed at the pace that it walked in, once it's 
 
   expect ticks_out == ticks_in
 }
+
+test "a deer counts a bolt against its bed whichever tube caused it, until it takes another" {
+  var doe = Deer.new(:doe, :upper_left), plants = Bed.new(2, bites_per_plant: 160)
+  for count, tube in [Tube.upper_left, :lower_left] {
+    while doe.activity is not :grazing { doe.step(edit plants) }
+    expect doe.react(tube, 0) is :bolts and doe.flights_here == count + 1
+    while doe.is_startled() { doe.step(edit plants) }
+  }
+
+  doe.go_to(:upper_right)
+  expect doe.flights_here == 0 and doe.flights == 2
+}
+
+test "neither a flinch nor a fright on the run counts against a bed" {
+  var (doe, plants) = grazing_doe([0, 100])
+  expect doe.react(:upper_left, 240) is :flinches and doe.flights_here == 0
+  expect doe.react(:upper_left, 290) is :bolts and doe.flights_here == 1
+  doe.step(edit plants)
+  expect doe.react(:upper_left, 300) is :bolts and doe.flights_here == 1
+}
