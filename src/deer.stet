@@ -1,5 +1,5 @@
 // One deer, which walks from the woods to its bed, grazes there, and reacts to clacks. When that
-// bed is bare, it walks back to the woods.
+// bed is bare, it walks back to the woods, and when it's been scared off twice, it tries another.
 import ./bed { Bed }
 import ./fright { Percent }
 import ./layout { Point, Tube }
@@ -19,6 +19,9 @@ pub const woods_paces = 26
 
 pub const flinching_fright = 10
 pub const bolting_fright = 40
+
+// After this many bolts from one bed, a deer tries another.
+const flights_per_bed = 2
 
 // From the mildest to the strongest.
 pub type Reaction = ignores | flinches | bolts
@@ -67,6 +70,8 @@ pub fn Deer.is_in_the_woods(self) -> Bool {
 }
 
 pub fn Deer.is_startled(self) -> Bool { @activity is :frozen(_) | :fleeing(_) }
+
+pub fn Deer.is_scared_off(self) -> Bool { @flights_here >= flights_per_bed }
 
 // It will still be fleeing after its next step.
 pub spec fn Deer.is_running(self) -> Bool { @activity is :fleeing(paces) and paces > 1 }
@@ -252,7 +257,7 @@ fn Deer.walk(edit self, ticks: Size, outward: Int) {
 }
 
 // Starts in toward the bed by this tube, or lies down if there's none to go to. Its earlier bolts
-// don't count against that bed.
+// don't count against that bed, even if it's the same one.
 pub fn Deer.go_to(edit self, choice: Tube?) {
   proved require @is_in_the_woods() and not @is_startled()
 

@@ -1,5 +1,5 @@
 import random
-import ./helpers { played_until }
+import ./helpers { played_until, remark_place }
 import ./layout { Gate }
 
 fn drawn(tonight: Night) -> Text {
@@ -43,9 +43,9 @@ test "each deer shows its strongest reaction of the last 1.2 seconds, and nothin
         ' '
       }
 
-      head = visitor.tube.path(visitor.paces + 2)
-      if not 1 <= head.column <= 79 { continue }
-      expect (lines[head.row - 5].char_list().get(head.column - 1) else ' ') == expected
+      place = remark_place(visitor, tonight)
+      if not 1 <= place.column <= 79 { continue }
+      expect (lines[place.row].char_list().get(place.column - 1) else ' ') == expected
     }
   }
 }

@@ -60,7 +60,7 @@ test "each lane has just the clacks that its own deer heard, and its own predict
     if tonight.now % 10 != 0 { continue }
     lines = drawn(tonight)
     for visitor in tonight.herd {
-      lane = lines[20 + Int(visitor.tube)].char_list()
+      lane = lines[20 + Int(visitor.drawn_for)].char_list()
       heard = if visitor.ear.last_clack is none { 0 } else { visitor.ear.intervals.size + 1 }
       clacks = tonight.clacks.last_items(heard).map(clack => place(clack.tick, tonight))
       expected = visitor.ear.prediction().map(tick => place(tick, tonight))
@@ -95,7 +95,7 @@ test "each mark has the color of its deer's strongest reaction to the clacks in 
     draw(edit frame, tonight)
     lines = drawn(tonight)
     for i, visitor in tonight.herd {
-      row = 20 + Int(visitor.tube)
+      row = 20 + Int(visitor.drawn_for)
       for column, char in lines[row].char_list() {
         if char != '●' { continue }
         felt = tonight.clacks

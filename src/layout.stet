@@ -31,6 +31,14 @@ pub table Tube | side: Side | capacity: Size | mouth: Point {
   lower_right  | :right     | 110            | at(45, 14)
 }
 
+// The next tube clockwise around the garden.
+pub table clockwise_from(tube: Tube) -> Tube {
+  :upper_left  => :upper_right
+  :upper_right => :lower_right
+  :lower_right => :lower_left
+  :lower_left  => :upper_left
+}
+
 // The stone that the tube's closed end strikes, which is where its clack comes from.
 pub fn Tube.stone(self) -> Point { at(@mouth.column + 8 * @side.outward, @mouth.row + 2) }
 

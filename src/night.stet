@@ -352,6 +352,19 @@ fn best_bed(herd: [Deer], awaited: [Arrival], beds: [Bed; 4]) -> Tube? {
   best
 }
 
+// The next bed clockwise that has plants and room, or the same one if no other has.
+fn next_bed(own: Tube, herd: [Deer], awaited: [Arrival], beds: [Bed; 4]) -> Tube {
+  var tube = own
+  for _ in 1..Tube.all.size {
+    tube = layout.clockwise_from(tube)
+    if not beds[Int(tube)].is_bare() and deer_for(tube, herd, awaited) < most_deer_per_bed {
+      return tube
+    }
+  }
+
+  own
+}
+
 spec fn is_free_to_choose(visitor: Deer, beds: [Bed; 4]) -> Bool {
   beds[Int(visitor.tube)].bites_left == 0 and visitor.paces >= 26 and not visitor.is_startled()
 }
@@ -385,8 +398,8 @@ fn move_all_on(edit herd: List<Deer>, awaited: [Arrival], beds: [Bed; 4]) {
   }
 }
 
-// The deer at this place in the herd takes another bed, if its own is bare and it's calm and in the
-// woods.
+// The deer at this place in the herd tries another bed, if its own is bare or it's been scared off.
+// It only does so when it's calm and in the woods, as it is at the end of any run.
 fn move_on(edit herd: List<Deer>, index: Size, awaited: [Arrival], beds: [Bed; 4]) {
   require index < herd.size
 
@@ -407,8 +420,12 @@ fn move_on(edit herd: List<Deer>, index: Size, awaited: [Arrival], beds: [Bed; 4
   }
 
   visitor = herd[index]
-  if beds[Int(visitor.tube)].is_bare() and visitor.is_in_the_woods() and not visitor.is_startled() {
+  if visitor.is_startled() or not visitor.is_in_the_woods() { return }
+  if beds[Int(visitor.tube)].is_bare() {
     choice = best_bed(herd, awaited, beds)
+    herd[index].go_to(choice)
+  } else if visitor.is_scared_off() {
+    choice = next_bed(visitor.tube, herd, awaited, beds)
     herd[index].go_to(choice)
   }
 }

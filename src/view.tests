@@ -1,6 +1,6 @@
 import random
 import ./game { playing, skip_to }
-import ./helpers { style_at }
+import ./helpers { remark_place, style_at }
 import ./layout { Channel, Point, Tube, at }
 import ./deer { Kind }
 import ./night { Night }
@@ -307,9 +307,8 @@ test "each deer shows its own reaction to a clack, above its own head" {
       felt = recent.filter_map(other => other.impressions.get(i))
       impression = felt.sorted_by(one => Int(one.reaction))[felt.size - 1]
       if visitor.paces > 15 { continue }  // Part of the remark could be off the screen.
-      is_leaving = screen.game.tonight.bed_by(visitor.tube).is_bare()
-      head = visitor.tube.path(visitor.paces + if is_leaving { 6 } else { 2 })
-      shown = screen.char_at(head.column - 1, head.row - 5)
+      place = remark_place(visitor, screen.game.tonight)
+      shown = screen.char_at(place.column - 1, place.row)
       seen.add(shown)
       expect shown == match impression.reaction {
         :bolts => '!'
