@@ -651,3 +651,68 @@ test "of two deer whose second runs end together, the one that came first gets t
 
   expect night.beds_of_herd() == [:upper_right, :lower_right, :upper_right, :lower_left]
 }
+
+// Where the rules send a deer that's calm and in the woods. `places` has every deer's bed.
+fn modeled_bed(own: Tube, bolts: Int, places: [Tube], plants: [Size]) -> Tube {
+  open = Tube.all.filter(tube => plants[Int(tube)] > 0 and places.count(one => one == tube) < 2)
+  if plants[Int(own)] == 0 {
+    return open.sorted_by(tube => -plants[Int(tube)]).first() else own
+  }
+
+  if bolts < 2 { return own }
+  ring: List<Tube> = [:upper_left, :upper_right, :lower_right, :lower_left]
+  start = ring.find(own) else panic("not in the ring")
+  (ring + ring)[start + 1..start + 4].first_where(tube => open.has(tube)) else own
+}
+
+// Plays a season, and checks each deer's bed and ear at every tick against a plain model's. Returns
+// how many times a deer gave up a bed that had plants.
+fn check_season_against_model(seed: Int, is_cunning: Bool) -> Int {
+  var night = Night.new(seed), rng = random.new(seed), given_up = 0
+  spell = rng.between(5, 60)
+  loop {
+    var places = night.all_deer().map(one => one.tube), bolts = [0; 4], was_running = [false; 4]
+    var ears = night.all_deer().map(one => one.ear)  // These only hear, and never go anywhere.
+    while not night.is_over() {
+      if is_cunning and night.now % 10 == 0 { night.aim_at(cunning_choice(night)) }
+      if not is_cunning and rng.below(spell) == 0 { night.flip(Gate.all[rng.below(3)]) }
+      (come, heard, plants) = (night.herd.size, night.clacks.size, night.plants_by_bed())
+      night.step()
+
+      // A deer that comes chooses before any other moves or eats.
+      if night.herd.size > come { places[come] = modeled_bed(places[come], 0, places, plants) }
+      for i, visitor in night.herd {
+        is_running = visitor.activity is :fleeing(_)
+        if is_running and not was_running[i] { bolts[i] += 1 }
+        if was_running[i] and not is_running { expect visitor.paces >= 26 }
+        was_running[i] = is_running
+        if visitor.paces >= 26 and not visitor.is_startled() {
+          own = places[i]
+          places[i] = modeled_bed(own, bolts[i], places, night.plants_by_bed())
+          if places[i] != own and not night.bed_by(own).is_bare() { given_up += 1 }
+          if places[i] != own or bolts[i] == 2 { bolts[i] = 0 }
+        }
+
+        for clack in night.clacks[heard..] { ears[i].hear(clack.tick) }
+        expect visitor.tube == places[i]
+        expect visitor.ear.intervals == ears[i].intervals
+        expect visitor.ear.prediction() == ears[i].prediction()
+      }
+    }
+
+    if night.surviving_plants() == 0 or night.number == 5 { return given_up }
+    night = night.following(rng.below(1000))
+  }
+}
+
+test "all through a season, each deer has the bed and the memory that a plain model gives it" (
+  seed: Int,
+  is_cunning: Bool,
+) {
+  set_time_limit(120s)
+  _ = check_season_against_model(seed, is_cunning)
+}
+
+test "a player who chooses the moment keeps the deer moving from bed to bed" {
+  expect check_season_against_model(seed: each(0..5), is_cunning: true) >= 10
+}
