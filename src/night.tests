@@ -533,9 +533,9 @@ fn Night.bed_after_run(edit self, index: Size) -> Tube {
   @herd[index].tube
 }
 
-fn Night.bed_after_scare(edit self, index: Size) -> Tube {
-  @scare(index)
-  @bed_after_run(index)
+pub fn bed_after_scare(edit night: Night, index: Size) -> Tube {
+  night.scare(index)
+  night.bed_after_run(index)
 }
 
 test "as its second run ends, a deer takes the next bed clockwise, as far out as it was" {
@@ -548,7 +548,7 @@ test "as its second run ends, a deer takes the next bed clockwise, as far out as
 
   var night = with_herd(Tube.all, [6, 6, 6, 6])
   index = Int(own)
-  expect night.bed_after_scare(index) == own
+  expect bed_after_scare(edit night, index) == own
   night.scare(index)
   expect night.herd[index].paces == 13
   expect night.bed_after_run(index) == next
@@ -559,7 +559,7 @@ test "as its second run ends, a deer takes the next bed clockwise, as far out as
 
 test "a deer that's scared off passes over a bare bed, and takes the next though another is fuller" {
   var night = with_herd(Tube.all, [4, 6, 5, 3])
-  expect night.bed_after_scare(0) is :upper_left
+  expect bed_after_scare(edit night, 0) is :upper_left
   night.scare(0)
   night.leave_bites(:upper_right, 0)
   expect night.bed_after_run(0) is :lower_right
@@ -589,13 +589,13 @@ test "three flinches, a bolt and a fright on the run are one bolt, so the deer w
 
 test "if no other bed has plants, a deer walks back to its own, and its count starts again" {
   var night = with_herd(Tube.all, [3, 0, 0, 0])
-  expect night.bed_after_scare(0) is :upper_left and night.herd[0].flights_here == 1
-  expect night.bed_after_scare(0) is :upper_left and night.herd[0].flights_here == 0
+  expect bed_after_scare(edit night, 0) is :upper_left and night.herd[0].flights_here == 1
+  expect bed_after_scare(edit night, 0) is :upper_left and night.herd[0].flights_here == 0
 }
 
 test "a deer whose bed is finished during its second run takes the fullest, and not the next" {
   var night = with_herd([:upper_left, :upper_right, :lower_left, :upper_left], [1, 2, 5, 0])
-  expect night.bed_after_scare(0) is :upper_left
+  expect bed_after_scare(edit night, 0) is :upper_left
   night.wait_until_grazing(3)
   night.scare(0)
   night.leave_bites(:upper_left, 10)
@@ -604,20 +604,20 @@ test "a deer whose bed is finished during its second run takes the fullest, and 
 
 test "a deer's count starts again at the bed that it takes when its own is bare" {
   var night = with_herd(Tube.all, [1, 4, 5, 3])
-  expect night.bed_after_scare(0) is :upper_left
+  expect bed_after_scare(edit night, 0) is :upper_left
   night.leave_bites(:upper_left, 10)
   while night.herd[0].tube is :upper_left and not night.is_over() { night.step() }
   expect night.herd[0].tube is :lower_left and night.herd[0].eaten == 1
-  expect night.bed_after_scare(0) is :lower_left and night.herd[0].flights == 2
+  expect bed_after_scare(edit night, 0) is :lower_left and night.herd[0].flights == 2
 }
 
 test "a deer's count starts again at dusk" {
   var first = with_herd(Tube.all, [6, 6, 6, 6])
-  expect first.bed_after_scare(0) is :upper_left
+  expect bed_after_scare(edit first, 0) is :upper_left
   var night = with_tough_plants(first.following(seed: each(0..5)))
   index = night.all_deer().find_where(one => one.kind == first.herd[0].kind) else panic("no deer")
   own = night.all_deer()[index].tube
-  expect night.bed_after_scare(index) == own
+  expect bed_after_scare(edit night, index) == own
 }
 
 test "a deer that's scared off passes over a bed that has two deer, or stays if no other has room" {
@@ -628,16 +628,16 @@ test "a deer that's scared off passes over a bed that has two deer, or stays if 
   )
 
   var night = with_herd([:upper_left, :upper_right, :upper_right, last_bed], plants)
-  expect night.bed_after_scare(0) is :upper_left
-  expect night.bed_after_scare(0) == expected and night.herd[0].flights_here == 0
+  expect bed_after_scare(edit night, 0) is :upper_left
+  expect bed_after_scare(edit night, 0) == expected and night.herd[0].flights_here == 0
 }
 
 test "a deer that has yet to come holds its place against one that's scared off" {
   dusk = with_plants(Night.new(1), [4, 6, 5, 0])
   var night = with_draw(dusk, [:upper_left, :lower_right, :lower_left, :upper_right])
   night.awaited[3].tick = dawn - 1
-  expect night.bed_after_scare(0) is :upper_left
-  expect night.bed_after_scare(0) is :lower_left
+  expect bed_after_scare(edit night, 0) is :upper_left
+  expect bed_after_scare(edit night, 0) is :lower_left
   expect night.beds_of_herd() == [:lower_left, :upper_right, :lower_left]
 }
 

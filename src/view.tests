@@ -682,3 +682,49 @@ test "the same keys at the same moments give the same season, whether or not it'
   expect has_lain_down
   expect unseen.counts.map(count => count.survivors) == [9, 4, 2, 0]
 }
+
+test "a deer's arrow, caption and forecast go to the next bed as its second run ends, in its own lane" {
+  var tonight = night.with_herd(Tube.all, [6, 6, 6, 6])
+  expect night.bed_after_scare(edit tonight, 0) is :upper_left
+
+  // This holds the upper left tube back until five seconds after the fawn expects a clack.
+  while tonight.now < 1349 {
+    if tonight.now is 1200 | 1297 { tonight.flip(:left) }
+    tonight.step()
+  }
+
+  expect tonight.herd[0].activity is :grazing and tonight.herd[0].paces == 13
+  expect tonight.herd[0].ear.prediction() == 1250
+  tonight.step()
+  var prediction = tonight.herd[0].ear.prediction()
+  while tonight.herd[0].activity is :fleeing(_) {
+    text = picture(playing(tonight)).text()
+    expect text.lines()[20].starts_with(" ↖ Fawn")
+    expect half_of(text.lines()[10], :upper_left).contains("Fawn")
+    prediction = tonight.herd[0].ear.prediction()
+    tonight.step()
+  }
+
+  expect tonight.herd[0].paces == 66 and tonight.herd[0].ear.prediction() == prediction
+  moved = picture(playing(tonight)).text()
+  expect moved.lines()[20].starts_with(" ↗ Fawn") and moved.count("Fawn") == 2
+  expect half_of(moved.lines()[10], :upper_right).contains("Fawn is away")
+
+  // Only the upper right tube could cause the bolt that its lane then forecasts.
+  while tonight.herd[0].paces > 13 { tonight.step() }
+  expect_deer_in_their_places(tonight)
+  expect picture(playing(tonight)).text().lines()[20].ends_with("▆")
+}
+
+test "a deer that bolts four times moves on twice, and dawn counts all four" {
+  var tonight = night.with_herd(Tube.all, [6, 6, 6, 6])
+  for expected in [Tube.upper_left, :upper_right, :upper_right, :lower_right] {
+    expect night.bed_after_scare(edit tonight, 0) == expected
+  }
+
+  var game = playing(tonight)
+  while game.phase is :playing { game.step() }
+  expect game.tonight.herd[1..].all(other => other.flights < 2)
+  report = picture(game).text()
+  expect report.lines()[9].contains("Fawn: ") and report.lines()[11].contains("bolted 4 times")
+}
