@@ -17,6 +17,8 @@ It needs a terminal of at least 79 columns and 24 rows, with Unicode and 256 col
 ## How to play
 Keep the tubes nearly full, and trip one when the deer beside it would bolt. That takes about a second, since the water has to get there and the tube has to fall back. The stream never stops, and an upper tube spills into the one beneath, so mind where the rest of it goes.
 
+Scared off twice, a deer tries the next bed clockwise that has plants and fewer than two deer.
+
 Each deer has a lane at the bottom of the screen, in which time runs from left to right:
 
     ↖ Stag       ●  ●      ●         ●  ● │▂···◆····▂▂▂▂▂▂▂▂▆▆▆▆▆▆▆▆▆▆▆▆▆▆▆▆▆▆▆▆▆

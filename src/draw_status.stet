@@ -14,18 +14,19 @@ table keys(phase: Phase) -> Str {
   :dawn             => "Enter go on  Q quit"
 }
 
+// With any more lines, the card would cut through the legend of the lanes.
 const instructions: List<Text> = [
   "Four deer are coming for your flowers. Keep them off till dawn,",
   "for five nights. If any plant outlasts the fifth, you win.",
   "",
   "A, S and D flip the gates that lead the spring to four tubes.",
   "A full tube tips, spills downhill, and falls back with a clack.",
-  "",
   "A clack startles a deer that's close by and didn't expect it,",
   "but deer soon learn any rhythm. So keep the tubes nearly full,",
   "and trip one when its deer would bolt. The lanes at the bottom",
   "show when that will be.",
   "",
+  "Scared off twice, a deer tries the next bed clockwise.",
   "The deer remember, eat faster each night, and leave a bare bed",
   "for another. A bed regrows one plant a day, unless it's bare.",
 ]

@@ -142,6 +142,14 @@ test "the night waits behind the instructions until Space is pressed" {
   expect screen.text().contains("50%")
 }
 
+test "the card tells of a deer that's scared off twice, and stops short of the legend" {
+  var screen = Screen.at_dusk()
+  screen.press(each("", "  "))
+  text = screen.text()
+  expect text.contains("│  Scared off twice, a deer tries the next bed clockwise. ")
+  expect text.lines()[19].starts_with(" ● clack heard  ◆ expected")
+}
+
 test "a pause stops the water and the gates, and the night goes on from where it was" {
   var screen = Screen.new()
   screen.wait(28)
