@@ -54,9 +54,13 @@ pub type Deer {
   pub readonly flights_here: Size = 0,  // how many of those count against its present bed
   pub readonly eaten: Size = 0,         // how many plants it has taken the last bite of
 }
+  // Every run ends out of sight.
+  claim if @activity is :fleeing(left) { @paces + left >= woods_paces }
 
 // `remembered` is the intervals that it heard on earlier nights.
 pub fn Deer.new(kind: Kind, tube: Tube, remembered: [Size] = []) -> Deer {
+  claim result.flights == 0 and result.flights_here == 0
+
   Deer { kind, drawn_for: tube, tube, ear: Ear.new(kind.memory, remembered) }
 }
 
@@ -228,6 +232,7 @@ pub fn Deer.step(edit self, edit its_bed: Bed) {
 
   claim if old @is_startled() { @activity is not :grazing } else { not @is_startled() }
   claim if old @is_running() { @activity is :fleeing(_) }
+  claim if old @activity is :fleeing(_) { @activity is :fleeing(_) or @is_in_the_woods() }
 
   // It never walks on past a plant.
   claim if old @paces >= (old its_bed).edge() { @paces >= its_bed.edge() }

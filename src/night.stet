@@ -60,6 +60,8 @@ pub type Night {
   claim every visitor in @herd { visitor.paces >= @beds[Int(visitor.tube)].edge() }
   // No bed has more than two deer, even counting those that have yet to come.
   claim every tube: Tube { places_taken(tube, @herd, @awaited) <= 2 }
+  // A second bolt only stands against a bed until that run ends.
+  claim every visitor in @herd { visitor.flights_here < 2 or visitor.activity is :fleeing(_) }
   // Each deer has heard every clack since it came, and no others.
   claim every clack in @clacks { clack.impressions.size <= @herd.size }
   claim every i, visitor in @herd { visitor.ear.heard == ticks_heard_by(i, @clacks) }
@@ -87,6 +89,7 @@ pub fn Night.following(self, seed: Int) -> Night {
 
   claim result.number == @number + 1 and result.now == 0
   claim result.plants_at_dusk == result.surviving_plants()
+  claim every visitor in result.all_deer() { visitor.flights_here == 0 }
 
   // A bed with one to five plants grows one more. Each is whole, and takes 7, 6, 5 or 4 seconds.
   claim every tube: Tube {
@@ -223,10 +226,36 @@ pub fn Night.step(edit self) {
     }
   }
 
-  // A deer only changes beds out of sight, and only if its own is bare.
+  // A deer only changes beds out of sight, and only if its own is bare or its second run from there
+  // has just ended.
   claim every i, visitor in old @herd {
     @herd[i].tube == visitor.tube
-      or (@herd[i].is_in_the_woods() and @bed_by(visitor.tube).is_bare())
+      or (@herd[i].is_in_the_woods()
+        and (@bed_by(visitor.tube).is_bare() or ends_second_run(visitor, @herd[i])))
+  }
+
+  // Each bolt counts once for dawn, and once against the deer's bed if that has plants. The second
+  // count starts again at another bed, and as a second run ends.
+  claim every i, visitor in old @herd {
+    @herd[i].flights == visitor.flights + bolts_between(visitor, @herd[i])
+  }
+
+  claim every i, visitor in old @herd {
+    if @herd[i].tube != visitor.tube or ends_second_run(visitor, @herd[i]) {
+      @herd[i].flights_here == 0
+    } else if not @bed_by(visitor.tube).is_bare() {
+      @herd[i].flights_here == visitor.flights_here + bolts_between(visitor, @herd[i])
+    }
+  }
+
+  // A deer that has just come brings no bolts with it.
+  claim every visitor in @herd[old @herd.size..] {
+    visitor.flights_here <= if visitor.activity is :fleeing(_) { 1 } else { 0 }
+  }
+
+  // Wherever a deer goes, only a clack changes what it remembers or expects.
+  claim every i, visitor in old @herd {
+    @clacks.size > old @clacks.size or identical(@herd[i].ear, visitor.ear)
   }
 
   claim @number == old @number and @plants_at_dusk == old @plants_at_dusk
@@ -273,10 +302,25 @@ pub fn Night.step(edit self) {
   }
 }
 
+// This is 1 if the deer started running between these two moments, and otherwise 0.
+spec fn bolts_between(before: Deer, after: Deer) -> Int {
+  if before.activity is not :fleeing(_) and after.activity is :fleeing(_) { 1 } else { 0 }
+}
+
+spec fn ends_second_run(before: Deer, after: Deer) -> Bool {
+  before.flights_here >= 2 and before.activity is :fleeing(_) and not after.is_startled()
+}
+
 // What any step leaves true of a deer, wherever it is.
 spec fn has_stepped(before: Deer, after: Deer) -> Bool {
   after.tube == before.tube
     and identical(after.ear, before.ear)
+    and after.flights == before.flights
+    and after.flights_here == before.flights_here
+    and bolts_between(before, after) == 0
+    and (if before.activity is :fleeing(_) {
+      after.activity is :fleeing(_) or (after.paces >= 26 and not after.is_startled())
+    })
     and (if before.is_startled() {
       after.activity is not :grazing
     } else {
@@ -352,8 +396,27 @@ fn best_bed(herd: [Deer], awaited: [Arrival], beds: [Bed; 4]) -> Tube? {
   best
 }
 
+// How many quarter turns clockwise it is from one bed to another.
+spec fn turns_between(from: Tube, to: Tube) -> Int { (corner(to) - corner(from) + 4) % 4 }
+
+spec fn corner(tube: Tube) -> Int {
+  match tube {
+    :upper_left => 0
+    :upper_right => 1
+    :lower_right => 2
+    :lower_left => 3
+  }
+}
+
 // The next bed clockwise that has plants and room, or the same one if no other has.
 fn next_bed(own: Tube, herd: [Deer], awaited: [Arrival], beds: [Bed; 4]) -> Tube {
+  claim result == own or has_room(result, herd, awaited, beds)
+  claim every other: Tube {
+    if other != own and has_room(other, herd, awaited, beds) {
+      0 < turns_between(own, result) <= turns_between(own, other)
+    }
+  }
+
   var tube = own
   for _ in 1..Tube.all.size {
     tube = layout.clockwise_from(tube)
@@ -366,19 +429,24 @@ fn next_bed(own: Tube, herd: [Deer], awaited: [Arrival], beds: [Bed; 4]) -> Tube
 }
 
 spec fn is_free_to_choose(visitor: Deer, beds: [Bed; 4]) -> Bool {
-  beds[Int(visitor.tube)].bites_left == 0 and visitor.paces >= 26 and not visitor.is_startled()
+  (beds[Int(visitor.tube)].bites_left == 0 or visitor.flights_here >= 2)
+    and visitor.paces >= 26
+    and not visitor.is_startled()
 }
 
-// It's the same deer, except that if it was free to choose, it may have a new bed or have lain
-// down.
+// It's the same deer, except that if it was free to choose, its count has started again, and it may
+// have a new bed or have lain down.
 spec fn has_only_chosen(before: Deer, after: Deer, beds: [Bed; 4]) -> Bool {
   after.paces == before.paces
     and after.eaten == before.eaten
+    and after.flights == before.flights
     and identical(after.ear, before.ear)
     and if is_free_to_choose(before, beds) {
-      after.activity is :walking(_) | :resting
+      after.activity is :walking(_) | :resting and after.flights_here == 0
     } else {
-      after.tube == before.tube and after.activity == before.activity
+      after.tube == before.tube
+        and after.activity == before.activity
+        and after.flights_here == before.flights_here
     }
 }
 
@@ -407,7 +475,11 @@ fn move_on(edit herd: List<Deer>, index: Size, awaited: [Arrival], beds: [Bed; 4
   claim every i, other in herd { i == index or identical(other, (old herd)[i]) }
   claim has_only_chosen((old herd)[index], herd[index], beds)
   claim if is_free_to_choose((old herd)[index], beds) {
-    if best_bed(old herd, awaited, beds) is some(chosen) {
+    own = (old herd)[index].tube
+    if beds[Int(own)].bites_left > 0 {
+      herd[index].tube == next_bed(own, old herd, awaited, beds)
+        and herd[index].activity is :walking(_)
+    } else if best_bed(old herd, awaited, beds) is some(chosen) {
       herd[index].tube == chosen and herd[index].activity is :walking(_)
     } else {
       herd[index].activity is :resting
@@ -428,6 +500,14 @@ fn move_on(edit herd: List<Deer>, index: Size, awaited: [Arrival], beds: [Bed; 4
     choice = next_bed(visitor.tube, herd, awaited, beds)
     herd[index].go_to(choice)
   }
+}
+
+// However many clacks a deer hears at once, they can only start one run, and can't end any.
+spec fn has_counted(before: Deer, after: Deer) -> Bool {
+  after.flights == before.flights + bolts_between(before, after)
+    and after.flights_here == before.flights_here + bolts_between(before, after)
+    and (if before.activity is :fleeing(_) { after.activity is :fleeing(_) })
+    and (if bolts_between(before, after) == 1 or before.is_running() { after.is_running() })
 }
 
 // None of these clacks comes before another, so the deer react to them all before they learn from
@@ -456,6 +536,11 @@ fn sound_together(edit herd: List<Deer>, tubes: [Tube], now: Size) -> List<Clack
         and (now - predicted).abs() <= 3 * ticks.per_second / 10 {
       herd[i].is_startled() == visitor.is_startled()
     }
+  }
+
+  claim every i, visitor in herd { has_counted((old herd)[i], visitor) }
+  claim if tubes.is_empty() {
+    every i, visitor in herd { identical(visitor.ear, (old herd)[i].ear) }
   }
 
   var clacks = List<Clack>()
@@ -490,6 +575,8 @@ fn sound(edit herd: List<Deer>, tube: Tube, now: Size) -> Clack {
       visitor.is_running()
     }
   }
+
+  claim every i, visitor in herd { has_counted((old herd)[i], visitor) }
 
   var impressions = List<Impression>()
   for edit visitor in herd {
