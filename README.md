@@ -54,6 +54,6 @@ The proofs are about the rules, and stop short of the screen and the keys. They 
 - That the water falls into a rhythm when you let go, and how soon that stops working. In 60 simulated seasons, no clack disturbed a deer more than 25 seconds after the player let go. In a one-off run of 1,500, eight had a single later surprise, from the exception above.
 - What a deer expects when it hears no pattern, when it comes, how fast it walks and eats, that it eats from right beside a plant, and how long it stands or runs after a fright.
 - That each deer gets its own memory back on the next night and loses it in a new season, and that it does walk out from a bare bed and choose as soon as it may.
-- That timing pays, on average and for the simulated players that were tried. One who picks each moment saves over 18 of the 24 plants, and one who does nothing saves none. Flipping at random saves under 12, but drumming a few keys in turn without looking can save more: nearly 12 for S, D, A with 2.5 seconds between keys, and nearly 16 for the best that slow/drummers.stet finds among patterns of up to four keys. Longer patterns do better still: D, S, A, A, A, D, A, S with 0.45 seconds between keys saves over 17. Another blind player might do better, and so might any of them on a single night.
-- That timing wins more seasons. Of 100, the player who picks each moment wins them all, and one who flips at random wins none. Drumming wins up to 54 with the patterns that slow/drummers.stet tries, and 66 with the best longer one that a random search found: A, S, S, A, A, A, D, D, D, D, A, D with 0.75 seconds between keys.
+- That timing pays, on average and for the simulated players that were tried. One who picks each moment saves over 18 of the 24 plants, and one who does nothing saves none. Flipping at random saves under 12, but drumming a few keys in turn without looking can save more: over 11 for S, D, A with 2.5 seconds between keys, and about 15 for the best that slow/drummers.stet finds among patterns of up to four keys. Longer patterns do better still: A, D, D, S, S, S, S, A, D, A, A with 0.25 seconds between keys saves over 17. Another blind player might do better, and so might any of them on a single night.
+- That timing wins more seasons. Of 100, the player who picks each moment wins them all, and one who flips at random wins none. Drumming wins up to 56 with the patterns that slow/drummers.stet tries, and 67 with the best longer one that a random search found: A, S, S, A, A, A, D, D, D, D, A, D with 0.75 seconds between keys.
 - The keys and what's on the screen, including each deer's remarks, two deer at one bed, the count and each deer's own guess and record at dawn, and a season's counts and the best season. The only colors that are tested are those of the water inside a tube, of the clacks in a lane and of a deer's coat in the garden.

@@ -201,8 +201,8 @@ test "flipping gates at random, or feeding the tubes in turn, saves under half" 
 test "drumming up to four keys can save over half, but stays two plants short of choosing the moment" {
   set_time_limit(120s)
 
-  // These are among the best that slow/drummers.stet finds.
-  (keys, spell) = each(("ADSA", 8), ("ASSA", 7), ("ASD", 2), ("SDA", 22))
+  // These are among the best that slow/drummers.stet finds, and the first is the very best.
+  (keys, spell) = each(("ASS", 28), ("ADSA", 8), ("ASSA", 7), ("ASD", 2), ("SDA", 22))
   expect 1200 < saved_in(100, :drumming(keys, spell)) < 1600
 }
 
@@ -210,7 +210,7 @@ test "leisurely drumming saves just under half" {
   expect 1100 < saved_in(100, :drumming("SDA", 50)) < 1200
 }
 
-test "drumming a longer pattern can come within about a plant of choosing the moment" {
+test "drumming a longer pattern can come within two plants of choosing the moment" {
   set_time_limit(120s)
 
   // These are the best that a random search found, among patterns of up to twelve keys.
