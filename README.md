@@ -42,8 +42,11 @@ The proofs are about the rules, and stop short of the screen and the keys. They 
 - If a deer guesses a pattern, it has just heard that pattern twice over, to within 0.3 seconds.
 - A bed only loses a bite to a deer that's grazing at its outer edge, and that no clack has just startled. Nothing grows back during a night, and the count is of just the plants that have a bite left.
 - A night's starting plants are exactly those still standing plus those credited to the deer. A deer is credited just when it takes a plant's last bite.
-- No bed ever has more than two deer, counting those that have yet to come. A deer only changes beds out of sight, and only from a bare one.
-- When a deer chooses, it takes the bed with the most plants among those that have any and have room, with ties going upper left, upper right, lower left, lower right. It keeps its distance from the stone, and lies down only if no bed has room.
+- No bed ever has more than two deer, counting those that have yet to come. A deer only changes beds out of sight.
+- A deer only gives up a bed that has plants as a run ends, once it has bolted from that bed twice. It counts a bolt just when it starts running, and the count starts again as that second run ends, at another bed and at each dusk. Its count for dawn goes on.
+- When a deer that's been scared off chooses, it takes the next bed clockwise that has plants and room, or its own if no other has. It keeps its distance from the stone.
+- Changing beds doesn't change what a deer remembers, or when it expects the next clack.
+- When a deer whose bed is bare chooses, it takes the bed with the most plants among those that have any and have room, with ties going upper left, upper right, lower left, lower right. It keeps its distance from the stone, and lies down only if no bed has room.
 - At the next dusk every plant is whole, a bed with one to five has one more, and the others have as many as before.
 - A night ends after two minutes or when no plant is left, and not otherwise. The season is lost just when no plant is left, and won just when one is left at the fifth dawn.
 - The water and the deer stand still before the night begins, in a pause and at dawn.
@@ -53,7 +56,7 @@ The proofs are about the rules, and stop short of the screen and the keys. They 
 - That no part of a deer is seen in the garden while its caption says that it's away, and that the same keys at the same moments give the same season, given the same draw of deer.
 - That the water falls into a rhythm when you let go, and how soon that stops working. In 60 simulated seasons, no clack disturbed a deer more than 25 seconds after the player let go. In a one-off run of 1,500, eight had a single later surprise, from the exception above.
 - What a deer expects when it hears no pattern, when it comes, how fast it walks and eats, that it eats from right beside a plant, and how long it stands or runs after a fright.
-- That each deer gets its own memory back on the next night and loses it in a new season, and that it does walk out from a bare bed and choose as soon as it may.
+- That each deer gets its own memory back on the next night and loses it in a new season, that it does walk out from a bare bed and choose as soon as it may, and that deer that are ready at once choose in the order that they came.
 - That timing pays, on average and for the simulated players that were tried. One who picks each moment saves over 18 of the 24 plants, and one who does nothing saves none. Flipping at random saves under 12, but drumming a few keys in turn without looking can save more: over 11 for S, D, A with 2.5 seconds between keys, and about 15 for the best that slow/drummers.stet finds among patterns of up to four keys. Longer patterns do better still: A, D, D, S, S, S, S, A, D, A, A with 0.25 seconds between keys saves over 17. Another blind player might do better, and so might any of them on a single night.
 - That timing wins more seasons. Of 100, the player who picks each moment wins them all, and one who flips at random wins none. Drumming wins up to 56 with the patterns that slow/drummers.stet tries, and 67 with the best longer one that a random search found: A, S, S, A, A, A, D, D, D, D, A, D with 0.75 seconds between keys.
-- The keys and what's on the screen, including each deer's remarks, two deer at one bed, the count and each deer's own guess and record at dawn, and a season's counts and the best season. The only colors that are tested are those of the water inside a tube, of the clacks in a lane and of a deer's coat in the garden.
+- The keys and what's on the screen, including each deer's remarks, two deer at one bed, the arrow, caption and forecast of a deer that changes beds, the count and each deer's own guess and record at dawn, and a season's counts and the best season. The only colors that are tested are those of the water inside a tube, of the clacks in a lane and of a deer's coat in the garden.

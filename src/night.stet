@@ -234,8 +234,8 @@ pub fn Night.step(edit self) {
         and (@bed_by(visitor.tube).is_bare() or ends_second_run(visitor, @herd[i])))
   }
 
-  // Each bolt counts once for dawn, and once against the deer's bed if that has plants. The second
-  // count starts again at another bed, and as a second run ends.
+  // Each bolt counts once for dawn, and once against the deer's bed if that has plants. The count
+  // against its bed starts again at another bed, and as a second run ends.
   claim every i, visitor in old @herd {
     @herd[i].flights == visitor.flights + bolts_between(visitor, @herd[i])
   }
