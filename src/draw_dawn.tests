@@ -122,3 +122,73 @@ test "dawn lists a deer that hadn't come, with its guess from earlier nights" {
   expect reports(tonight)[3][0].ends_with("seconds, and again.”")
   expect reports(tonight)[3][2] == "Hadn't come yet, and ate nothing."
 }
+
+test "a deer that last night misled gives the rhythm that it learned tonight, as the others do" {
+  var rng = random.new(246)
+  first = night.let_go_at(Size(random.new(246).between(200, 1700)), Night.new(246))
+  second = night.let_go_at(468, first.following(rng.below(Int.max_value())))
+  expect second.herd.size == 4
+  for i, report in reports(second) {
+    visitor = second.herd[i]
+    expect visitor.ear.prediction() == visitor.ear.last_clack.map(last => last + 60)
+    expect report[0] == "{visitor.kind.title}: “3.0, 0.2, 2.8 seconds, and again.”"
+  }
+}
+
+// Intervals of 1, 2 and 3 seconds this many times over, and then these others.
+fn one_two_three(rounds: Size, then: [Size]) -> List<Size> {
+  List.filled_by(3 * rounds, i => Size(20 + 20 * (i % 3))) + then
+}
+
+fn second_dawn(first: [Size], second: [Size]) -> Night {
+  night.after_hearing(night.after_hearing(Night.new(1), first).following(seed: 2), second)
+}
+
+fn place_of_buck(tonight: Night) -> Size {
+  tonight.all_deer().find_where(visitor => visitor.kind is :buck) else panic("no buck")
+}
+
+// The ticks from the last clack that a deer heard to its ◆.
+fn expected_wait(visitor: Deer) -> Size? {
+  (try visitor.ear.prediction()) - (try visitor.ear.last_clack)
+}
+
+test "a deer that its memory has misled gives tonight's pattern, in words and as a strip" {
+  tonight = second_dawn(one_two_three(5, then: [20]), one_two_three(4, then: [20]))
+  buck = place_of_buck(tonight)
+  expect expected_wait(tonight.herd[buck]) == 40
+  expect reports(tonight)[buck][0] == "Buck: “2.0, 3.0, 1.0 seconds, and again.”"
+  expect reports(tonight)[buck][1].starts_with("●───────●───────────●───●───────●")
+}
+
+test "a deer that its memory hasn't yet misled gives the longer pattern of both nights" {
+  tonight = second_dawn(one_two_three(5, then: [20]), one_two_three(2, then: [20]))
+  buck = place_of_buck(tonight)
+  expect expected_wait(tonight.herd[buck]) == 20
+  expect reports(tonight)[buck][0] == "Buck: “1.0, 2.0, 3.0, 1.0, 2.0, 3.0… seconds, and again.”"
+}
+
+test "a deer that was misled, and then lost tonight's pattern, gives an average" {
+  tonight = second_dawn(one_two_three(5, then: [20]), one_two_three(4, then: [20, 160, 100]))
+  buck = place_of_buck(tonight)
+  expect expected_wait(tonight.herd[buck]) == 130
+  expect reports(tonight)[buck][0] == "Buck: “I can't find a pattern. Every 6.5 seconds, maybe?”"
+}
+
+test "a deer that has heard only part of last night's pattern gives the rest of it first" {
+  tonight = second_dawn(one_two_three(4, then: []), [20, 40])
+  buck = place_of_buck(tonight)
+  expect expected_wait(tonight.herd[buck]) == 60
+  expect reports(tonight)[buck][0] == "Buck: “3.0, 1.0, 2.0 seconds, and again.”"
+}
+
+test "a deer that was misled last night, and hadn't come tonight, guesses from the whole season" {
+  dusk = second_dawn(one_two_three(5, then: [20]), one_two_three(4, then: [20])).following(seed: 3)
+  var plants: [Size; 4] = [0; 4]
+  plants[Int(dusk.all_deer()[0].tube)] = 1
+  var tonight = night.with_plants(dusk, plants)
+  while not tonight.is_over() { tonight.step() }
+  report = reports(tonight)[place_of_buck(tonight)]
+  expect report[0] == "Buck: “1.0, 2.0, 3.0, 1.0, 2.0, 3.0… seconds, and again.”"
+  expect report[2] == "Hadn't come yet, and ate nothing."
+}

@@ -61,6 +61,17 @@ fn play_from(dusk: Night, seed: Int, player: Player) -> Night {
   night
 }
 
+// Plays a night by choosing each moment until this tick, and then leaves the gates alone.
+pub fn let_go_at(tick: Size, dusk: Night) -> Night {
+  var night = dusk
+  while not night.is_over() {
+    if night.now < tick and night.now % 10 == 0 { night.aim_at(cunning_choice(night)) }
+    night.step()
+  }
+
+  night
+}
+
 fn saved_in(nights: Size, player: Player) -> Int {
   List.filled_by(nights, seed => play(seed, player).surviving_plants()).sum()
 }
@@ -395,6 +406,14 @@ pub fn just_before_dawn(tonight: Night, bites: [Size; 4]) -> Night {
   }
 
   night
+}
+
+// The dawn that follows this dusk, but each deer heard just these intervals in the night.
+pub fn after_hearing(dusk: Night, intervals: [Size]) -> Night {
+  clacks = List.filled_by(intervals.size + 1, i => Size(intervals[..i].sum()))
+  var herd = dusk.all_deer()
+  for edit visitor in herd { visitor.learn(clacks) }
+  Night { ..dusk, now: dawn, herd, awaited: [] }
 }
 
 fn Night.beds_of_herd(self) -> List<Tube> { @herd.map(visitor => visitor.tube) }
