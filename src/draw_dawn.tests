@@ -192,3 +192,26 @@ test "a deer that was misled last night, and hadn't come tonight, guesses from t
   expect report[0] == "Buck: “1.0, 2.0, 3.0, 1.0, 2.0, 3.0… seconds, and again.”"
   expect report[2] == "Hadn't come yet, and ate nothing."
 }
+
+test "whenever dawn breaks into a rhythm that's kept up for nights, each guess begins with the ◆" (
+  seed: Int,
+) {
+  // Each night comes in anywhere in the round, and may end with a stray clack.
+  var rng = random.new(seed), dusk = Night.new(seed)
+  pattern = List.filled_by(rng.between(2, 5), _ => Size(20 * rng.between(1, 5)))
+  loop {
+    came_in = rng.below(pattern.size)
+    var heard = List.filled_by(rng.between(1, 25), i => pattern[(came_in + i) % pattern.size])
+    if rng.below(4) == 0 { heard.push(Size(20 * rng.between(1, 9))) }
+    tonight = night.after_hearing(dusk, heard)
+    for i, report in reports(tonight) {
+      wait = expected_wait(tonight.herd[i]) else panic("it has heard two clacks")
+      figure = report[0].words().first_where(word => word.bytes.any(byte => byte.is_digit()))
+      expect figure.map(word => word.trim_prefix("“").trim_suffix(",")) == as_seconds(wait)
+      expect report[1].char_list()[1..].find_where(cell => cell != '─') == wait / 5 - 1
+    }
+
+    if tonight.number == 5 { return }
+    dusk = tonight.following(rng.below(1000))
+  }
+}

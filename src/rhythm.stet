@@ -218,7 +218,18 @@ pub fn Ear.hear(edit self, now: Size) {
 }
 
 // What it makes of the whole season.
-pub fn Ear.best_guess(self) -> Guess? { guess(@intervals, @memory) }
+pub fn Ear.best_guess(self) -> Guess? {
+  // A pattern that it names is one that it has just heard twice over.
+  claim if result is some(:repeating(pattern)) {
+    ends_twice_over(@intervals, pattern.size)
+      and pattern == @intervals[@intervals.size - pattern.size..]
+  }
+
+  // Until it hears a clack tonight, it guesses from its earlier nights.
+  claim if @heard.size == 0 { result == guess(@intervals[..@remembered], @memory) }
+
+  guess(@intervals, @memory)
+}
 
 // The pattern in tonight's intervals alone, if they have one.
 fn Ear.tonights_pattern(self) -> Guess? {
@@ -242,6 +253,11 @@ fn Ear.is_misled_about(self, interval: Size) -> Bool {
 pub fn Ear.prediction(self) -> Size? {
   // It has none for a night's first clack, nor for the second if it remembers no interval.
   claim (result is none) == (@heard.size == 0 or (@heard.size == 1 and @remembered == 0))
+
+  // Its guess begins with the time from the last clack that it heard to the one that it expects.
+  claim if result is some(tick) {
+    @best_guess() is some(told) and @heard.last() == tick - told.next_interval()
+  }
 
   guessed = if @was_misled { @tonights_pattern() else @best_guess() } else { @best_guess() }
   (try @last_clack) + (try guessed).next_interval()

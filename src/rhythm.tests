@@ -87,11 +87,19 @@ test "a deer that its memory hasn't misled expects last night's pattern over ton
 
 test "a deer goes by the whole season until that costs it a clack that tonight alone foretold" (
   seed: Int,
+  is_kept_up: Bool,
 ) {
   // With only three lengths of interval, patterns of all kinds come and go.
   var rng = random.new(seed), now = 0, was_misled = false
-  all = List.filled_by(40, _ => Size(20 + 30 * rng.below(3)))
+  var all = List.filled_by(40, _ => Size(20 + 30 * rng.below(3)))
   dusk = rng.below(30)
+
+  // It mostly takes one rhythm, which skips a beat between the nights, to mislead a deer.
+  if is_kept_up {
+    period = rng.between(2, 5)
+    all = List.filled_by(40, i => all[(i + if i < dusk { 0 } else { 1 }) % period])
+  }
+
   var ear = Ear.new(4, all[..dusk])
   ear.hear(now)
   for i in dusk..40 {
@@ -99,7 +107,7 @@ test "a deer goes by the whole season until that costs it a clack that tonight a
     has_pattern = fresh is some(:repeating(_))
     expected = if was_misled and has_pattern { fresh } else { usual }
     expect ear.prediction() == expected.map(guessed => now + guessed.next_interval())
-    expect ear.best_guess() == usual
+    expect ear.best_guess() == expected
     if has_pattern and fresh?.next_interval() == all[i] and usual?.next_interval() != all[i] {
       was_misled = true
     }
