@@ -17,6 +17,7 @@
 11. Given the same draw of deer, the same keys at the same moments give the same season.
 12. A deer never gives up a bed that has plants until it has bolted from it twice that night.
 13. Changing beds doesn't change what a deer remembers, or when it expects the next clack.
+14. A deer's guess at dawn is the one that it was going by when the night ended.
 
 ## Other rules
 ### The season
@@ -54,7 +55,8 @@
 - Two deer at one bed are drawn at least four columns apart, with the further or slower one behind, and each has its own caption and remark. That shift, like turning to face the woods, doesn't change how far a deer is from a clack.
 - A deer at or past the edge of the woods isn't drawn in the garden, whatever it's doing, and shows no remark. Its caption says that it's away, and it keeps its lane.
 - The remark over a deer's head is for its strongest reaction in the last 1.2 seconds, and a mark in its lane has the color of its strongest in that quarter of a second.
-- Dawn counts the survivors out of that dusk's plants, and lists all four deer, even one that hadn't come. A deer's guess draws on the whole season, and its record counts only that night.
+- Dawn counts the survivors out of that dusk's plants, and lists all four deer, even one that hadn't come. A deer's record counts only that night.
+- A deer's guess at dawn, in words and in its strip, begins with the time from the last clack that it heard to its ◆, and a pattern that it names is the one that its ◆ came from. A deer that heard no clack that night, or hadn't come, guesses from all its earlier nights.
 - Every deer has its portrait at dawn, lying down if that's how its night ended.
 - Dawn's verdict goes by the share of that dusk's plants that survived.
 - Dawn counts a bolt each time that a deer started running that night, at any bed. A fright on the run may send it further, but isn't another bolt.

@@ -217,7 +217,12 @@ pub fn Ear.hear(edit self, now: Size) {
   @heard = proof_only(@heard + [now])
 }
 
-// What it makes of the whole season.
+// The guess that it's going by, which is also the one that it gives at dawn.
+//
+// When a rhythm is kept up across two nights, the join usually skips part of a round. Then, once in
+// every round, all of tonight so far repeats the end of last night, and passes for a longer
+// pattern. That would keep the rhythm working all night, so a deer that's been misled puts tonight
+// first.
 pub fn Ear.best_guess(self) -> Guess? {
   // A pattern that it names is one that it has just heard twice over.
   claim if result is some(:repeating(pattern)) {
@@ -228,8 +233,11 @@ pub fn Ear.best_guess(self) -> Guess? {
   // Until it hears a clack tonight, it guesses from its earlier nights.
   claim if @heard.size == 0 { result == guess(@intervals[..@remembered], @memory) }
 
-  guess(@intervals, @memory)
+  if @was_misled { @tonights_pattern() else @seasons_guess() } else { @seasons_guess() }
 }
+
+// What it makes of the whole season.
+fn Ear.seasons_guess(self) -> Guess? { guess(@intervals, @memory) }
 
 // The pattern in tonight's intervals alone, if they have one.
 fn Ear.tonights_pattern(self) -> Guess? {
@@ -240,16 +248,11 @@ fn Ear.tonights_pattern(self) -> Guess? {
 fn Ear.is_misled_about(self, interval: Size) -> Bool {
   @tonights_pattern() is some(fresh)
     and sound_alike(fresh.next_interval(), interval)
-    and @best_guess() is some(usual)
+    and @seasons_guess() is some(usual)
     and not sound_alike(usual.next_interval(), interval)
 }
 
 // The tick at which the next clack is expected.
-//
-// When a rhythm is kept up across two nights, the join usually skips part of a round. Then, once in
-// every round, all of tonight so far repeats the end of last night, and passes for a longer
-// pattern. That would keep the rhythm working all night, so a deer that's been misled puts tonight
-// first.
 pub fn Ear.prediction(self) -> Size? {
   // It has none for a night's first clack, nor for the second if it remembers no interval.
   claim (result is none) == (@heard.size == 0 or (@heard.size == 1 and @remembered == 0))
@@ -259,8 +262,7 @@ pub fn Ear.prediction(self) -> Size? {
     @best_guess() is some(told) and @heard.last() == tick - told.next_interval()
   }
 
-  guessed = if @was_misled { @tonights_pattern() else @best_guess() } else { @best_guess() }
-  (try @last_clack) + (try guessed).next_interval()
+  (try @last_clack) + (try @best_guess()).next_interval()
 }
 
 // The intervals in which it's sure to find a rhythm.
