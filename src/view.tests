@@ -142,12 +142,35 @@ test "the night waits behind the instructions until Space is pressed" {
   expect screen.text().contains("50%")
 }
 
-test "the card tells of a deer that's scared off twice, and stops short of the legend" {
+// What's written inside the card's border, as one line.
+fn card_text(screen_text: Str) -> Text {
+  inside = screen_text.lines()[3..18].map(line => line.char_list()[6..73].map(c => "{c}").join(""))
+  inside.join(" ").words().list().join(" ")
+}
+
+test "the card tells which beds a deer that's scared off passes over, and leaves the lanes clear" {
   var screen = Screen.at_dusk()
-  screen.press(each("", "  "))
+  screen.session.resize((79, 24))
+  if each(false, true) {
+    screen.press(" ")
+    for _ in 0..640 { screen.game.step() }
+    screen.press(" ")
+  }
+
   text = screen.text()
-  expect text.contains("│  Scared off twice, a deer tries the next bed clockwise. ")
+  expect card_text(text).contains(
+    "Scared off twice, a deer tries the next bed clockwise, going past any bed that's bare or has "
+      + "two deer."
+  )
+
+  for line in text.lines()[3..18].map(line => line.char_list()) {
+    expect line[5..8] == ['│', ' ', ' '] and line[71..74] == [' ', ' ', '│']
+  }
+
   expect text.lines()[19].starts_with(" ● clack heard  ◆ expected")
+  screen.press(" ")
+  uncovered = screen.text()
+  expect text.lines()[19..24] == uncovered.lines()[19..24]
 }
 
 test "a pause stops the water and the gates, and the night goes on from where it was" {
