@@ -173,6 +173,42 @@ test "the card tells which beds a deer that's scared off passes over, and leaves
   expect text.lines()[19..24] == uncovered.lines()[19..24]
 }
 
+// Where a player who has only read the card would wait for the first deer, once it's scared off.
+fn bed_by_the_card(tonight: Night) -> Tube {
+  card = card_text(Screen.at_dusk().text())
+  rule = card.cut_text("Scared off twice").1.map(rest => rest.cut('.').0) else panic("no rule")
+  expect rule.contains("the next bed clockwise")
+
+  clockwise = [Tube.upper_left, :upper_right, :lower_right, :lower_left]
+  own = clockwise.find(tonight.herd[0].tube) else panic("no such bed")
+  for turns in 1..4 {
+    tube = clockwise[(own + turns) % 4]
+    if rule.contains("bare") and tonight.bed_by(tube).is_bare() { continue }
+    if rule.contains("two deer") and tonight.herd.count(one => one.tube == tube) == 2 { continue }
+    return tube
+  }
+
+  clockwise[own]
+}
+
+test "in any garden, a deer that's scared off twice goes where the card says" (
+  tubes: [Tube; 4],
+  is_spared: [Bool; 4],
+) {
+  // No bed has three deer, and only one that has none may be bare, so the others stay put.
+  var plants: [Size; 4] = [6; 4]
+  for i, tube in Tube.all {
+    visitors = tubes.count(other => other == tube)
+    if visitors > 2 { return }
+    if visitors == 0 and not is_spared[i] { plants[i] = 0 }
+  }
+
+  var tonight = night.with_herd(tubes, plants)
+  expect night.bed_after_scare(edit tonight, 0) == tubes[0]
+  expected = bed_by_the_card(tonight)
+  expect night.bed_after_scare(edit tonight, 0) == expected
+}
+
 test "a pause stops the water and the gates, and the night goes on from where it was" {
   var screen = Screen.new()
   screen.wait(28)
