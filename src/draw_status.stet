@@ -25,8 +25,8 @@ const instructions: List<Text> = [
   "but deer soon learn any rhythm. So keep the tubes nearly full,",
   "and trip one when its deer would bolt. The lanes at the bottom",
   "show when that will be.",
-  "",
-  "Scared off twice, a deer tries the next bed clockwise.",
+  "Scared off twice, a deer tries the next bed clockwise, going",
+  "past any bed that's bare or has two deer.",
   "The deer remember, eat faster each night, and leave a bare bed",
   "for another. A bed regrows one plant a day, unless it's bare.",
 ]
