@@ -1,15 +1,15 @@
 # Notes
 
 ## Open questions
-- Where should a deer that's been scared off twice go, if the next bed clockwise that has plants already has two deer? The ticket sends it there, but rule 8 allows no third. As built, it passes over that bed as it would a bare one, and walks back to its own if no other has both plants and room.
+None.
 
 ## What must always hold
 1. A tube tips exactly when its water reaches capacity, and each tip ends in one clack.
 2. No water is lost or made up, and all that a tube spills goes down the channel drawn beneath it.
 3. A clack that a deer predicted doesn't frighten it. A nearer clack, or one further from the predicted time, never frightens it less.
-4. Any regular rhythm soon stops working.
+4. Any regular rhythm soon stops working. But deer learn the clacks, and not the keys, and need two whole rounds of a rhythm, so a round of 45 seconds may work all night.
 5. I only lose a plant to a deer that's standing at it, and dawn counts the plants that are left.
-6. Keeping tubes nearly full and choosing my moment saves more plants than doing nothing, or than flipping gates blindly. A lead of about a plant over the best drumming is enough for a single night.
+6. Keeping tubes nearly full and choosing my moment saves more plants than doing nothing, or than flipping gates blindly. A lead of about a plant over the best drumming is enough for a single night. Here and in rule 9, flipping blindly means random flips, or drumming a few keys in turn. It doesn't cover a whole night's script that was copied from a good player and tuned.
 7. A night's starting plants are exactly its survivors plus those credited to the deer, and nothing grows back during a night.
 8. No bed with plants ever has more than two deer, and a deer only changes beds out of sight.
 9. Choosing my moments wins a season more often than flipping gates blindly does.
@@ -43,7 +43,7 @@
 - The same four deer come in the first 32 seconds of each night, one drawn for each bed. Which goes where, and when, is drawn afresh each night.
 - A deer that flinches stands still for up to two seconds. One that bolts runs further the more frightened it is, and then walks back.
 - A deer counts its bolts at its present bed, one each time that it starts running, whichever tube caused it. The count starts again when its second run ends, whenever it takes another bed, and at each dusk.
-- As that second run ends, it takes the next bed clockwise that has any plants and fewer than two deer, and starts in as far from the new stone as it was from the old. Clockwise is upper left, upper right, lower right, lower left. If there's no such bed, it walks back to its own. If its own is bare by then, it chooses as any deer from a bare bed does.
+- As that second run ends, it takes the next bed clockwise that has any plants and fewer than two deer, counting any that have yet to come, and starts in as far from the new stone as it was from the old. Clockwise is upper left, upper right, lower right, lower left. If there's no such bed, it walks back to its own. If its own is bare by then, it chooses as any deer from a bare bed does.
 - A deer whose bed is bare, and that isn't startled, walks out to the woods at its usual pace, facing that way. It hears and reacts as ever.
 - At or past the edge of the woods, and not startled, a deer whose bed is bare takes the bed with the most plants among those that have any and have fewer than two deer. Ties go upper left, upper right, lower left, lower right. It starts in as far from the new stone as it was from the old. If no bed has room, it lies down in the woods.
 - A deer that has yet to come counts for the bed that it was drawn for. If that bed is bare, it chooses as it comes. Deer that are ready at once choose in the order that they came.

@@ -17,7 +17,7 @@ It needs a terminal of at least 79 columns and 24 rows, with Unicode and 256 col
 ## How to play
 Keep the tubes nearly full, and trip one when the deer beside it would bolt. That takes about a second, since the water has to get there and the tube has to fall back. The stream never stops, and an upper tube spills into the one beneath, so mind where the rest of it goes.
 
-Scared off twice, a deer tries the next bed clockwise that has plants and fewer than two deer.
+Scared off twice, a deer tries the next bed clockwise that has plants and fewer than two deer, counting any that have yet to come.
 
 Each deer has a lane at the bottom of the screen, in which time runs from left to right:
 
@@ -61,4 +61,5 @@ The proofs are about the rules, and stop short of the screen, the keys and the r
 - That each deer gets its own memory back on the next night and loses it in a new season, that it does move on after its second run, that it walks out from a bare bed and chooses as soon as it may, and that deer that are ready at once choose in the order that they came.
 - That timing pays, on average and for the simulated players that were tried. One who picks each moment saves over 18 of the 24 plants, and one who does nothing saves none. Flipping at random saves under 12, but drumming a few keys in turn without looking can save more: over 11 for S, D, A with 2.5 seconds between keys, and about 15 for the best that slow/drummers.stet finds among patterns of up to four keys. Longer patterns do better still: A, D, D, S, S, S, S, A, D, A, A with 0.25 seconds between keys saves over 17. Another blind player might do better, and so might any of them on a single night.
 - That timing wins more seasons. Of 100, the player who picks each moment wins them all, and one who flips at random wins none. Drumming wins up to 56 with the patterns that slow/drummers.stet tries, and 67 with the best longer one that a random search found: A, S, S, A, A, A, D, D, D, D, A, D with 0.75 seconds between keys.
+  - Blind play here means random flips, or drumming a few keys in turn. A whole night's script of keys, copied from a good player and tuned, can win nearly as often as timing does. In a one-off search, a script for each night won 491 of 500 seasons, where timing won 498.
 - The keys and what's on the screen, including each deer's remarks, two deer at one bed, the arrow, caption and forecast of a deer that changes beds, the count and each deer's own guess and record at dawn, and a season's counts and the best season. The only colors that are tested are those of the water inside a tube, of the clacks in a lane and of a deer's coat in the garden.

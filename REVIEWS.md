@@ -1,5 +1,7 @@
 # Reviews
 
+The owner has since decided all four gaps below, and NOTES.md has the rules.
+
 ## 2027-01-09, at 3d83351
 No bug found.
 
