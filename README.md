@@ -41,6 +41,7 @@ The proofs are about the rules, and stop short of the screen, the keys and the r
   - If the rhythm is exact, count only the clacks before it that night. From then on, the deer misses the beat once at most.
 - A deer has no prediction for its first clack of a night, and learns no interval for the gap between nights.
 - If a deer guesses a pattern, it has just heard that pattern twice over, to within 0.3 seconds.
+- Whenever a deer expects a clack, its guess begins with the time from the last clack that it heard to that one. Until it hears a clack tonight, it guesses from its earlier nights.
 - A bed only loses a bite to a deer that's grazing at its outer edge, and that no clack has just startled. Nothing grows back during a night, and the count is of just the plants that have a bite left.
 - A night's starting plants are exactly those still standing plus those credited to the deer. A deer is credited just when it takes a plant's last bite.
 - No bed ever has more than two deer, counting those that have yet to come. A deer only changes beds out of sight.
@@ -57,6 +58,8 @@ The proofs are about the rules, and stop short of the screen, the keys and the r
 - That gates and channels lead where they're drawn, that each tube's channel is the one beneath it, and that deer, plants and stones are drawn where the rules have them. The exception is a deer that its companion would hide, which is drawn up to four columns further out.
 - That no part of a deer is seen in the garden while its caption says that it's away, and that the same keys at the same moments give the same season, given the same draw of deer.
 - That the water falls into a rhythm when you let go, and how soon that stops working. In 60 simulated seasons, no clack disturbed a deer more than 25 seconds after the player let go. In a one-off run of 1,500, eight had a single later surprise, from the exception above.
+- That dawn shows each deer's guess as it stood when the night ended, in words and as a strip, and that the whole of a pattern that it names is the one that it was going by.
+- That a deer that's scared off twice goes where the card says.
 - What a deer expects when it hears no pattern, when it comes, how fast it walks and eats, that it eats from right beside a plant, and how long it stands or runs after a fright.
 - That each deer gets its own memory back on the next night and loses it in a new season, that it does move on after its second run, that it walks out from a bare bed and chooses as soon as it may, and that deer that are ready at once choose in the order that they came.
 - That timing pays, on average and for the simulated players that were tried. One who picks each moment saves over 18 of the 24 plants, and one who does nothing saves none. Flipping at random saves under 12, but drumming a few keys in turn without looking can save more: over 11 for S, D, A with 2.5 seconds between keys, and about 15 for the best that slow/drummers.stet finds among patterns of up to four keys. Longer patterns do better still: A, D, D, S, S, S, S, A, D, A, A with 0.25 seconds between keys saves over 17. Another blind player might do better, and so might any of them on a single night.

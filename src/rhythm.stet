@@ -259,7 +259,10 @@ pub fn Ear.prediction(self) -> Size? {
 
   // Its guess begins with the time from the last clack that it heard to the one that it expects.
   claim if result is some(tick) {
-    @best_guess() is some(told) and @heard.last() == tick - told.next_interval()
+    @best_guess() is some(told) and match told {
+      :repeating(pattern) => @heard.last() == tick - pattern[0]
+      :roughly(interval) => @heard.last() == tick - interval
+    }
   }
 
   (try @last_clack) + (try @best_guess()).next_interval()
