@@ -19,6 +19,25 @@ test "q quits, and the terminal is put back" {
   expect Stdout.out.contains("S▸")
 }
 
+test "a capital Q quits too, at the opening card and in a pause" {
+  run_as_written()
+  is_paused = each(false, true)
+  if is_paused {
+    Stdin.after(1s, " ")
+    Stdin.after(2s, " ")
+  }
+
+  Stdin.after(3s, "Q")
+  expect main() == 0 and Stdout.out.contains("Paused") == is_paused
+}
+
+test "q and Q both quit in a window that's too small for the garden" {
+  run_as_written()
+  (Terminal.columns, Terminal.rows) = (60, 20)
+  Stdin.after(1s, each("q", "Q"))
+  expect main() == 0 and Stdout.out.contains("Enlarge")
+}
+
 test "Ctrl-C isn't a success" {
   run_as_written()
   Stdin.after(1s, "\x03")

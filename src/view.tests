@@ -795,3 +795,76 @@ test "a deer that bolts four times moves on twice, and dawn counts all four" {
   report = picture(game).text()
   expect report.lines()[9].contains("Fawn: ") and report.lines()[11].contains("bolted 4 times")
 }
+
+test "dawn's verdict on a night that began with 24 plants goes by how many survived" {
+  (survivors, verdict) = each(
+    (1, "The deer thank you for the music, and for dinner."),
+    (7, "The deer thank you for the music, and for dinner."),
+    (8, "You caught them out now and then."),
+    (14, "You caught them out now and then."),
+    (15, "It was a nervous night in the woods."),
+    (19, "It was a nervous night in the woods."),
+    (20, "The deer will tell their fawns about this garden."),
+  )
+
+  var screen = Screen.at_dusk()
+  screen.play_season([survivors])
+  expect screen.text().lines()[5..7].map(line => line.trim())
+    == ["{survivors} of 24 plants survived the night", verdict]
+}
+
+test "dawn's verdict on a later night goes by the share of that dusk's plants" {
+  (survivors, verdict) = each(
+    (3, "The deer thank you for the music, and for dinner."),
+    (4, "You caught them out now and then."),
+  )
+
+  var screen = Screen.new()
+  screen.end_night_with([6 * 160, 4 * 160, 160, 0])
+  screen.press("\r")
+  screen.play_season([survivors])
+  expect screen.text().lines()[5..7].map(line => line.trim())
+    == ["{survivors} of 13 plants survived the night", verdict]
+}
+
+test "a season that one plant survives was won with 1 plant, in the singular" {
+  var screen = Screen.at_dusk()
+  screen.play_season([1, 1, 1, 1, 1])
+  expect screen.text().lines()[7].trim() == "Your best season was won with 1 plant."
+}
+
+test "the first bite takes a plant's flower, but it keeps its stem and still counts" {
+  var screen = Screen.new()
+  while not screen.game.tonight.herd.any(visitor => visitor.activity is :grazing) {
+    expect screen.text().count("✿") == 24
+    screen.wait(1)
+  }
+
+  text = screen.text()
+  expect text.count("✿") == 23 and text.count("Ψ") == 24 and text.starts_with(" 24 of 24 plants")
+}
+
+test "the top line ends with what the keys do, at the start, at dusk, in play, in a pause and at dawn" {
+  var screen = Screen.at_dusk()
+  for _ in 1..=5 {
+    for (key, help) in [("", "begin"), (" ", "pause"), (" ", "go on"), (" ", "pause")] {
+      screen.press(key)
+      expect screen.text().lines()[0].ends_with("Space {help}  Q quit")
+    }
+
+    screen.end_night_with([1, 0, 0, 0])
+    expect screen.text().lines()[0].ends_with("Enter go on  Q quit")
+    screen.press("\r")
+  }
+
+  expect screen.text().lines()[0].ends_with("Space begin  Q quit")
+}
+
+test "a larger window has the same picture in its middle, with only blanks around it" {
+  var screen = Screen.at_dusk()
+  screen.session.resize((79, 24))
+  var expected = Frame.new((120, 40))
+  for row, line in screen.text().lines() { expected.put(20, 8 + row, line, ink.plain) }
+  screen.session.resize((120, 40))
+  expect screen.text().contains("Press Space to begin") and screen.text() == expected.text()
+}
