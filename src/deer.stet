@@ -21,7 +21,7 @@ pub const flinching_fright = 10
 pub const bolting_fright = 40
 
 // After this many bolts from one bed, a deer tries another.
-const flights_per_bed = 2
+const bolts_per_bed = 2
 
 // From the mildest to the strongest.
 pub type Reaction = ignores | flinches | bolts
@@ -50,16 +50,16 @@ pub type Deer {
   pub readonly ear: Ear,
   pub readonly paces: Size = woods_paces,  // from that tube's stone
   pub readonly activity: Activity = :walking(0),
-  pub readonly flights: Size = 0,       // how many times it has started running
-  pub readonly flights_here: Size = 0,  // how many of those count against its present bed
-  pub readonly eaten: Size = 0,         // how many plants it has taken the last bite of
+  pub readonly bolts_tonight: Size = 0,  // a bolt is counted each time that it starts fleeing
+  pub readonly bolts_here: Size = 0,     // how many of those count against its present bed
+  pub readonly eaten: Size = 0,          // how many plants it has taken the last bite of
 }
   // Every run ends out of sight.
   claim if @activity is :fleeing(left) { @paces + left >= woods_paces }
 
 // `remembered` is the intervals that it heard on earlier nights.
 pub fn Deer.new(kind: Kind, tube: Tube, remembered: [Size] = []) -> Deer {
-  claim result.flights == 0 and result.flights_here == 0
+  claim result.bolts_tonight == 0 and result.bolts_here == 0
 
   Deer { kind, drawn_for: tube, tube, ear: Ear.new(kind.memory, remembered) }
 }
@@ -75,10 +75,10 @@ pub fn Deer.is_in_the_woods(self) -> Bool {
 
 pub fn Deer.is_startled(self) -> Bool { @activity is :frozen(_) | :fleeing(_) }
 
-pub fn Deer.is_scared_off(self) -> Bool { @flights_here >= flights_per_bed }
+pub fn Deer.is_scared_off(self) -> Bool { @bolts_here >= bolts_per_bed }
 
-// It will still be fleeing after its next step.
-pub spec fn Deer.is_running(self) -> Bool { @activity is :fleeing(paces) and paces > 1 }
+// It's fleeing, and its next step isn't the last of that run.
+pub spec fn Deer.will_keep_fleeing(self) -> Bool { @activity is :fleeing(paces) and paces > 1 }
 
 // The square of the distance on the screen from its nose to a tube's stone, where a row is as far
 // as two columns.
@@ -134,14 +134,14 @@ pub fn Deer.react(edit self, clacking: Tube, now: Size) -> Reaction {
   claim identical(self, Deer {
     ..old self,
     activity: @activity,
-    flights: @flights,
-    flights_here: @flights_here,
+    bolts_tonight: @bolts_tonight,
+    bolts_here: @bolts_here,
   })
 
   // It counts a bolt just when it starts running, both for dawn and against its bed.
-  claim @flights - old @flights
+  claim @bolts_tonight - old @bolts_tonight
     == if old @activity is not :fleeing(_) and @activity is :fleeing(_) { 1 } else { 0 }
-  claim @flights_here - old @flights_here == @flights - old @flights
+  claim @bolts_here - old @bolts_here == @bolts_tonight - old @bolts_tonight
 
   // It does as that reaction says, for as long as this fright or what's left of an earlier one.
   spec fright_felt = (old self).fright_from(clacking, now)
@@ -189,11 +189,11 @@ pub fn Deer.react(edit self, clacking: Tube, now: Size) -> Reaction {
   felt = @fright_from(clacking, now)
   reaction = reaction_to(felt)
   if reaction is :bolts and @activity is not :fleeing(_) {
-    @flights += 1
-    @flights_here += 1
+    @bolts_tonight += 1
+    @bolts_here += 1
   }
 
-  // Each point of fright is a tick of standing still, or a pace of flight. A second clack never
+  // Each point of fright is a tick of standing still, or a pace of running. A second clack never
   // cuts short what the first one began.
   @activity = match (reaction, @activity) {
     (:ignores, _) | (:flinches, :fleeing(_)) => @activity
@@ -231,7 +231,7 @@ pub fn Deer.step(edit self, edit its_bed: Bed) {
   claim @eaten - old @eaten == (old its_bed).standing() - its_bed.standing()
 
   claim if old @is_startled() { @activity is not :grazing } else { not @is_startled() }
-  claim if old @is_running() { @activity is :fleeing(_) }
+  claim if old @will_keep_fleeing() { @activity is :fleeing(_) }
   claim if old @activity is :fleeing(_) { @activity is :fleeing(_) or @is_in_the_woods() }
 
   // It never walks on past a plant.
@@ -267,6 +267,6 @@ pub fn Deer.go_to(edit self, choice: Tube?) {
   proved require @is_in_the_woods() and not @is_startled()
 
   @tube = choice else @tube
-  @flights_here = 0
+  @bolts_here = 0
   @activity = if choice is none { :resting } else { :walking(0) }
 }

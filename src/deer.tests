@@ -58,13 +58,13 @@ test "a deer that flinches stops eating for a tick for each point of fright" {
   expect plants != before
 }
 
-test "a fainter clack doesn't shorten a flight" {
+test "a fainter clack doesn't shorten a bolt" {
   var doe = grazing_doe([]).0
   _ = doe.react(:upper_left, 0)
-  flight = doe.activity
+  before = doe.activity
   doe.learn([0])
   _ = doe.react(each(Tube.all), 1)
-  expect doe.activity == flight
+  expect doe.activity == before
 }
 
 test "a deer that bolts runs a pace for each point of fright" {
@@ -122,18 +122,18 @@ test "a deer counts a bolt against its bed whichever tube caused it, until it ta
   var doe = Deer.new(:doe, :upper_left), plants = Bed.new(2, bites_per_plant: 160)
   for count, tube in [Tube.upper_left, :lower_left] {
     while doe.activity is not :grazing { doe.step(edit plants) }
-    expect doe.react(tube, 0) is :bolts and doe.flights_here == count + 1
+    expect doe.react(tube, 0) is :bolts and doe.bolts_here == count + 1
     while doe.is_startled() { doe.step(edit plants) }
   }
 
   doe.go_to(:upper_right)
-  expect doe.flights_here == 0 and doe.flights == 2
+  expect doe.bolts_here == 0 and doe.bolts_tonight == 2
 }
 
 test "neither a flinch nor a fright on the run counts against a bed" {
   var (doe, plants) = grazing_doe([0, 100])
-  expect doe.react(:upper_left, 240) is :flinches and doe.flights_here == 0
-  expect doe.react(:upper_left, 290) is :bolts and doe.flights_here == 1
+  expect doe.react(:upper_left, 240) is :flinches and doe.bolts_here == 0
+  expect doe.react(:upper_left, 290) is :bolts and doe.bolts_here == 1
   doe.step(edit plants)
-  expect doe.react(:upper_left, 300) is :bolts and doe.flights_here == 1
+  expect doe.react(:upper_left, 300) is :bolts and doe.bolts_here == 1
 }

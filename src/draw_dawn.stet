@@ -94,7 +94,7 @@ fn record(tonight: Night, index: Size) -> Text {
   eaten = visitor.eaten
   heard = tonight.clacks.filter_map(clack => clack.impressions.get(index))
   foreseen = heard.count(impression => impression.was_foreseen())
-  "Ate {eaten.with_noun("plant", "plants")}, bolted {visitor.flights.with_noun("time", "times")}, "
+  "Ate {eaten.with_noun("plant", "plants")}, bolted {visitor.bolts_tonight.with_noun("time", "times")}, "
     + "and saw {foreseen} of {heard.size} clacks coming."
 }
 

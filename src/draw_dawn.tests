@@ -76,14 +76,14 @@ test "each deer reports what it ate, and what it made of the clacks since it cam
 
     expect report[0].starts_with(visitor.kind.title)
     expect report[2].words().filter_map(word => word.to_int())
-      == [visitor.eaten, visitor.flights, foreseen, heard]
+      == [visitor.eaten, visitor.bolts_tonight, foreseen, heard]
   }
 
   expect tonight.herd.sum(visitor => visitor.eaten)
     == tonight.beds.sum(plants => (960 - plants.bites_left) / 160)
 }
 
-test "a deer that two quick clacks put to one flight is said to have bolted once" {
+test "a deer that two quick clacks send on one run is said to have bolted once" {
   // An upper tube's spill tips the one beneath, and the fawn is running by the second clack.
   flips = [(240, Gate.right), (330, Gate.middle), (430, Gate.right)]
   expect played_until(496, seed: 1, flips).herd[0].activity is :fleeing(_)
@@ -93,17 +93,17 @@ test "a deer that two quick clacks put to one flight is said to have bolted once
 
 test "each deer is said to have bolted as many times as it was seen to start running" (seed: Int) {
   var tonight = Night.new(seed), rng = random.new(seed)
-  var flights = [0; 4], was_fleeing = [false; 4]
+  var bolts = [0; 4], was_fleeing = [false; 4]
   while not tonight.is_over() {
     if rng.below(20) == 0 { tonight.flip(Gate.all[rng.below(3)]) }
     tonight.step()
     for i, visitor in tonight.herd {
-      if visitor.activity is :fleeing(_) and not was_fleeing[i] { flights[i] += 1 }
+      if visitor.activity is :fleeing(_) and not was_fleeing[i] { bolts[i] += 1 }
       was_fleeing[i] = visitor.activity is :fleeing(_)
     }
   }
 
-  for i, report in reports(tonight) { expect report[2].contains("bolted {flights[i]} time") }
+  for i, report in reports(tonight) { expect report[2].contains("bolted {bolts[i]} time") }
 }
 
 test "dawn lists a deer that hadn't come, with its guess from earlier nights" {

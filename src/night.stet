@@ -60,8 +60,8 @@ pub type Night {
   claim every visitor in @herd { visitor.paces >= @beds[Int(visitor.tube)].edge() }
   // No bed has more than two deer, even counting those that have yet to come.
   claim every tube: Tube { places_taken(tube, @herd, @awaited) <= 2 }
-  // A second bolt only stands against a bed until that run ends.
-  claim every visitor in @herd { visitor.flights_here < 2 or visitor.activity is :fleeing(_) }
+  // A second bolt only stands against a bed until it ends.
+  claim every visitor in @herd { visitor.bolts_here < 2 or visitor.activity is :fleeing(_) }
   // Each deer has heard every clack since it came, and no others.
   claim every clack in @clacks { clack.impressions.size <= @herd.size }
   claim every i, visitor in @herd { visitor.ear.heard == ticks_heard_by(i, @clacks) }
@@ -89,7 +89,7 @@ pub fn Night.following(self, seed: Int) -> Night {
 
   claim result.number == @number + 1 and result.now == 0
   claim result.plants_at_dusk == result.surviving_plants()
-  claim every visitor in result.all_deer() { visitor.flights_here == 0 }
+  claim every visitor in result.all_deer() { visitor.bolts_here == 0 }
 
   // A bed with one to five plants grows one more. Each is whole, and takes 7, 6, 5 or 4 seconds.
   claim every tube: Tube {
@@ -226,31 +226,31 @@ pub fn Night.step(edit self) {
     }
   }
 
-  // A deer only changes beds out of sight, and only if its own is bare or its second run from there
-  // has just ended.
+  // A deer only changes beds out of sight, and only if its own is bare or its second bolt from
+  // there has just ended.
   claim every i, visitor in old @herd {
     @herd[i].tube == visitor.tube
       or (@herd[i].is_in_the_woods()
-        and (@bed_by(visitor.tube).is_bare() or ends_second_run(visitor, @herd[i])))
+        and (@bed_by(visitor.tube).is_bare() or ends_second_bolt(visitor, @herd[i])))
   }
 
   // Each bolt counts once for dawn, and once against the deer's bed if that has plants. The count
-  // against its bed starts again at another bed, and as a second run ends.
+  // against its bed starts again at another bed, and as a second bolt ends.
   claim every i, visitor in old @herd {
-    @herd[i].flights == visitor.flights + bolts_between(visitor, @herd[i])
+    @herd[i].bolts_tonight == visitor.bolts_tonight + bolts_between(visitor, @herd[i])
   }
 
   claim every i, visitor in old @herd {
-    if @herd[i].tube != visitor.tube or ends_second_run(visitor, @herd[i]) {
-      @herd[i].flights_here == 0
+    if @herd[i].tube != visitor.tube or ends_second_bolt(visitor, @herd[i]) {
+      @herd[i].bolts_here == 0
     } else if not @bed_by(visitor.tube).is_bare() {
-      @herd[i].flights_here == visitor.flights_here + bolts_between(visitor, @herd[i])
+      @herd[i].bolts_here == visitor.bolts_here + bolts_between(visitor, @herd[i])
     }
   }
 
   // A deer that has just come brings no bolts with it.
   claim every visitor in @herd[old @herd.size..] {
-    visitor.flights_here <= if visitor.activity is :fleeing(_) { 1 } else { 0 }
+    visitor.bolts_here <= if visitor.activity is :fleeing(_) { 1 } else { 0 }
   }
 
   // Wherever a deer goes, only a clack changes what it remembers or expects.
@@ -307,16 +307,16 @@ spec fn bolts_between(before: Deer, after: Deer) -> Int {
   if before.activity is not :fleeing(_) and after.activity is :fleeing(_) { 1 } else { 0 }
 }
 
-spec fn ends_second_run(before: Deer, after: Deer) -> Bool {
-  before.flights_here >= 2 and before.activity is :fleeing(_) and not after.is_startled()
+spec fn ends_second_bolt(before: Deer, after: Deer) -> Bool {
+  before.bolts_here >= 2 and before.activity is :fleeing(_) and not after.is_startled()
 }
 
 // What any step leaves true of a deer, wherever it is.
 spec fn has_stepped(before: Deer, after: Deer) -> Bool {
   after.tube == before.tube
     and identical(after.ear, before.ear)
-    and after.flights == before.flights
-    and after.flights_here == before.flights_here
+    and after.bolts_tonight == before.bolts_tonight
+    and after.bolts_here == before.bolts_here
     and bolts_between(before, after) == 0
     and (if before.activity is :fleeing(_) {
       after.activity is :fleeing(_) or (after.paces >= 26 and not after.is_startled())
@@ -326,7 +326,7 @@ spec fn has_stepped(before: Deer, after: Deer) -> Bool {
     } else {
       not after.is_startled()
     })
-    and if before.is_running() { after.activity is :fleeing(_) }
+    and if before.will_keep_fleeing() { after.activity is :fleeing(_) }
 }
 
 // The deer step in the order that they came, so of two at a plant, only one can take its last bite.
@@ -429,7 +429,7 @@ fn next_bed(own: Tube, herd: [Deer], awaited: [Arrival], beds: [Bed; 4]) -> Tube
 }
 
 spec fn is_free_to_choose(visitor: Deer, beds: [Bed; 4]) -> Bool {
-  (beds[Int(visitor.tube)].bites_left == 0 or visitor.flights_here >= 2)
+  (beds[Int(visitor.tube)].bites_left == 0 or visitor.bolts_here >= 2)
     and visitor.paces >= 26
     and not visitor.is_startled()
 }
@@ -439,14 +439,14 @@ spec fn is_free_to_choose(visitor: Deer, beds: [Bed; 4]) -> Bool {
 spec fn has_only_chosen(before: Deer, after: Deer, beds: [Bed; 4]) -> Bool {
   after.paces == before.paces
     and after.eaten == before.eaten
-    and after.flights == before.flights
+    and after.bolts_tonight == before.bolts_tonight
     and identical(after.ear, before.ear)
     and if is_free_to_choose(before, beds) {
-      after.activity is :walking(_) | :resting and after.flights_here == 0
+      after.activity is :walking(_) | :resting and after.bolts_here == 0
     } else {
       after.tube == before.tube
         and after.activity == before.activity
-        and after.flights_here == before.flights_here
+        and after.bolts_here == before.bolts_here
     }
 }
 
@@ -503,11 +503,13 @@ fn move_on(edit herd: List<Deer>, index: Size, awaited: [Arrival], beds: [Bed; 4
 }
 
 // However many clacks a deer hears at once, they can only start one run, and can't end any.
-spec fn has_counted(before: Deer, after: Deer) -> Bool {
-  after.flights == before.flights + bolts_between(before, after)
-    and after.flights_here == before.flights_here + bolts_between(before, after)
+spec fn has_counted_its_bolt(before: Deer, after: Deer) -> Bool {
+  after.bolts_tonight == before.bolts_tonight + bolts_between(before, after)
+    and after.bolts_here == before.bolts_here + bolts_between(before, after)
     and (if before.activity is :fleeing(_) { after.activity is :fleeing(_) })
-    and (if bolts_between(before, after) == 1 or before.is_running() { after.is_running() })
+    and (if bolts_between(before, after) == 1 or before.will_keep_fleeing() {
+      after.will_keep_fleeing()
+    })
 }
 
 // None of these clacks comes before another, so the deer react to them all before they learn from
@@ -527,7 +529,7 @@ fn sound_together(edit herd: List<Deer>, tubes: [Tube], now: Size) -> List<Clack
     every i, impression in clack.impressions {
       impression.reaction == deer.reaction_to((old herd)[i].fright_from(clack.tube, now))
         and (impression.reaction is :ignores or herd[i].is_startled())
-        and (impression.reaction is not :bolts or herd[i].is_running())
+        and (impression.reaction is not :bolts or herd[i].will_keep_fleeing())
     }
   }
 
@@ -538,7 +540,7 @@ fn sound_together(edit herd: List<Deer>, tubes: [Tube], now: Size) -> List<Clack
     }
   }
 
-  claim every i, visitor in herd { has_counted((old herd)[i], visitor) }
+  claim every i, visitor in herd { has_counted_its_bolt((old herd)[i], visitor) }
   claim if tubes.is_empty() {
     every i, visitor in herd { identical(visitor.ear, (old herd)[i].ear) }
   }
@@ -571,12 +573,12 @@ fn sound(edit herd: List<Deer>, tube: Tube, now: Size) -> Clack {
   }
 
   claim every i, visitor in herd {
-    if result.impressions[i].reaction is :bolts or (old herd)[i].is_running() {
-      visitor.is_running()
+    if result.impressions[i].reaction is :bolts or (old herd)[i].will_keep_fleeing() {
+      visitor.will_keep_fleeing()
     }
   }
 
-  claim every i, visitor in herd { has_counted((old herd)[i], visitor) }
+  claim every i, visitor in herd { has_counted_its_bolt((old herd)[i], visitor) }
 
   var impressions = List<Impression>()
   for edit visitor in herd {

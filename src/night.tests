@@ -23,7 +23,7 @@ type Player =
 
 fn gate_for(key: u8) -> Gate { Gate.all["ASD".find(key) else panic("not a gate's key")] }
 
-// Trips the tube that would put the nearest deer to flight, or else tops up the emptiest.
+// Trips the tube that would make the nearest deer bolt, or else tops up the emptiest.
 fn cunning_choice(night: Night) -> Tube {
   for visitor in night.herd.sorted_by(
     visitor => visitor.paces - night.bed_by(visitor.tube).edge()
@@ -608,8 +608,8 @@ test "three flinches, a bolt and a fright on the run are one bolt, so the deer w
 
 test "if no other bed has plants, a deer walks back to its own, and its count starts again" {
   var night = with_herd(Tube.all, [3, 0, 0, 0])
-  expect bed_after_scare(edit night, 0) is :upper_left and night.herd[0].flights_here == 1
-  expect bed_after_scare(edit night, 0) is :upper_left and night.herd[0].flights_here == 0
+  expect bed_after_scare(edit night, 0) is :upper_left and night.herd[0].bolts_here == 1
+  expect bed_after_scare(edit night, 0) is :upper_left and night.herd[0].bolts_here == 0
 }
 
 test "a deer whose bed is finished during its second run takes the fullest, and not the next" {
@@ -627,7 +627,7 @@ test "a deer's count starts again at the bed that it takes when its own is bare"
   night.leave_bites(:upper_left, 10)
   while night.herd[0].tube is :upper_left and not night.is_over() { night.step() }
   expect night.herd[0].tube is :lower_left and night.herd[0].eaten == 1
-  expect bed_after_scare(edit night, 0) is :lower_left and night.herd[0].flights == 2
+  expect bed_after_scare(edit night, 0) is :lower_left and night.herd[0].bolts_tonight == 2
 }
 
 test "a deer's count starts again at dusk" {
@@ -648,7 +648,7 @@ test "a deer that's scared off passes over a bed that has two deer, or stays if 
 
   var night = with_herd([:upper_left, :upper_right, :upper_right, last_bed], plants)
   expect bed_after_scare(edit night, 0) is :upper_left
-  expect bed_after_scare(edit night, 0) == expected and night.herd[0].flights_here == 0
+  expect bed_after_scare(edit night, 0) == expected and night.herd[0].bolts_here == 0
 }
 
 test "a deer that has yet to come holds its place against one that's scared off" {
@@ -690,7 +690,7 @@ fn check_season_against_model(seed: Int, is_cunning: Bool) -> Int {
   var night = Night.new(seed), rng = random.new(seed), given_up = 0
   spell = rng.between(5, 60)
   loop {
-    var places = night.all_deer().map(one => one.tube), bolts = [0; 4], was_running = [false; 4]
+    var places = night.all_deer().map(one => one.tube), bolts = [0; 4], was_fleeing = [false; 4]
     var ears = night.all_deer().map(one => one.ear)  // These only hear, and never go anywhere.
     while not night.is_over() {
       if is_cunning and night.now % 10 == 0 { night.aim_at(cunning_choice(night)) }
@@ -701,10 +701,10 @@ fn check_season_against_model(seed: Int, is_cunning: Bool) -> Int {
       // A deer that comes chooses before any other moves or eats.
       if night.herd.size > come { places[come] = modeled_bed(places[come], 0, places, plants) }
       for i, visitor in night.herd {
-        is_running = visitor.activity is :fleeing(_)
-        if is_running and not was_running[i] { bolts[i] += 1 }
-        if was_running[i] and not is_running { expect visitor.paces >= 26 }
-        was_running[i] = is_running
+        is_fleeing = visitor.activity is :fleeing(_)
+        if is_fleeing and not was_fleeing[i] { bolts[i] += 1 }
+        if was_fleeing[i] and not is_fleeing { expect visitor.paces >= 26 }
+        was_fleeing[i] = is_fleeing
         if visitor.paces >= 26 and not visitor.is_startled() {
           own = places[i]
           places[i] = modeled_bed(own, bolts[i], places, night.plants_by_bed())

@@ -791,7 +791,7 @@ test "a deer that bolts four times moves on twice, and dawn counts all four" {
 
   var game = playing(tonight)
   while game.phase is :playing { game.step() }
-  expect game.tonight.herd[1..].all(other => other.flights < 2)
+  expect game.tonight.herd[1..].all(other => other.bolts_tonight < 2)
   report = picture(game).text()
   expect report.lines()[9].contains("Fawn: ") and report.lines()[11].contains("bolted 4 times")
 }
