@@ -6,12 +6,12 @@ import ./layout { Point, Tube }
 import ./rhythm { Beat, Ear }
 import ./ticks { per_second }
 
-// `memory` is how many intervals it averages when it hears no pattern.
-pub table Kind | title: Str | memory: Size | ticks_per_pace: Size {
-  fawn         | "Fawn"     | 1            | 9
-  buck         | "Buck"     | 2            | 10
-  doe          | "Doe"      | 4            | 11
-  stag         | "Stag"     | 8            | 12
+// `averaging_span` is how many intervals it averages when it hears no pattern.
+pub table Kind | title: Str | averaging_span: Size | ticks_per_pace: Size {
+  fawn         | "Fawn"     | 1                    | 9
+  buck         | "Buck"     | 2                    | 10
+  doe          | "Doe"      | 4                    | 11
+  stag         | "Stag"     | 8                    | 12
 }
 
 // How far the edge of the woods is from a tube's stone.
@@ -57,11 +57,11 @@ pub type Deer {
   // Every run ends out of sight.
   claim if @activity is :fleeing(left) { @paces + left >= woods_paces }
 
-// `remembered` is the intervals that it heard on earlier nights.
-pub fn Deer.new(kind: Kind, tube: Tube, remembered: [Size] = []) -> Deer {
+// `earlier_intervals` are those that it heard on earlier nights.
+pub fn Deer.new(kind: Kind, tube: Tube, earlier_intervals: [Size] = []) -> Deer {
   claim result.bolts_tonight == 0 and result.bolts_here == 0
 
-  Deer { kind, drawn_for: tube, tube, ear: Ear.new(kind.memory, remembered) }
+  Deer { kind, drawn_for: tube, tube, ear: Ear.new(kind.averaging_span, earlier_intervals) }
 }
 
 pub fn Deer.nose(self) -> Point { @tube.path(@paces) }
@@ -208,7 +208,7 @@ pub fn Deer.react(edit self, clacking: Tube, now: Size) -> Reaction {
 
 // Learns from clacks at these ticks.
 pub fn Deer.learn(edit self, clacks: [Size]) {
-  claim @ear.heard == old @ear.heard + clacks and @ear.remembered == old @ear.remembered
+  claim @ear.heard == old @ear.heard + clacks and @ear.earlier_count == old @ear.earlier_count
   claim identical(self, Deer { ..old self, ear: @ear })
 
   for tick in clacks { @ear.hear(tick) }

@@ -76,8 +76,8 @@ test "a deer that bolts runs a pace for each point of fright" {
   expect doe.paces == start + felt
 }
 
-test "deer with shorter memories walk faster" {
-  waits = Kind.all.sorted_by(kind => Deer.new(kind, :upper_left).ear.memory).map(kind => {
+test "deer that average fewer intervals walk faster" {
+  waits = Kind.all.sorted_by(kind => Deer.new(kind, :upper_left).ear.averaging_span).map(kind => {
     var visitor = Deer.new(kind, :upper_left), plants = full_bed(), ticks = 0
     while visitor.activity is not :grazing {
       visitor.step(edit plants)

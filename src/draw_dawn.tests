@@ -65,7 +65,7 @@ test "each deer reports what it ate, and what it made of the clacks since it cam
   tonight = restless_night(each(0, 1, 2, 3, 4, 5, 6, 7, 8, 9, 316, 878))
   for i, report in reports(tonight) {
     visitor = tonight.herd[i]
-    var ear = rhythm.Ear.new(visitor.kind.memory), heard = 0, foreseen = 0
+    var ear = rhythm.Ear.new(visitor.kind.averaging_span), heard = 0, foreseen = 0
     var prediction: Size? = none
     for clack in tonight.clacks.last_items(visitor.ear.intervals.size + 1) {
       heard += 1

@@ -30,9 +30,9 @@ const arrival_spell = 8 * ticks.per_second
 
 const most_deer_per_bed = 2
 
-type Arrival { tick: Size, kind: Kind, tube: Tube, remembered: List<Size> }
+type Arrival { tick: Size, kind: Kind, tube: Tube, earlier_intervals: List<Size> }
 
-fn Arrival.visitor(self) -> Deer { Deer.new(@kind, @tube, @remembered) }
+fn Arrival.visitor(self) -> Deer { Deer.new(@kind, @tube, @earlier_intervals) }
 
 // What one deer made of a clack.
 pub data Impression { missed_by: Size, reaction: Reaction }
@@ -118,7 +118,7 @@ fn at_dusk(number: Number, beds: [Bed; 4], veterans: [Deer], seed: Int) -> Night
     tick: times[i],
     kind: kinds[i],
     tube: tubes[i],
-    remembered: veterans.first_where(one => one.kind == kinds[i])?.ear.intervals else [],
+    earlier_intervals: veterans.first_where(one => one.kind == kinds[i])?.ear.intervals else [],
   })
 
   prove awaited.map(arrival => arrival.tube) == tubes

@@ -127,9 +127,9 @@ proof fn chosen_pattern_keeps_the_beat(intervals: [Size], beat: Beat) {
   prove ends_twice_over(intervals, chosen)
 }
 
-// With no pattern to go on, the guess is the average of the last `memory` intervals.
-pub fn guess(intervals: [Size], memory: Size) -> Guess? {
-  require memory >= 1
+// With no pattern to go on, the guess is the average of the last `averaging_span` intervals.
+pub fn guess(intervals: [Size], averaging_span: Size) -> Guess? {
+  require averaging_span >= 1
 
   // Any regular rhythm is learned, however long its pattern and whatever came before it.
   claim every beat: Beat {
@@ -162,30 +162,32 @@ pub fn guess(intervals: [Size], memory: Size) -> Guess? {
   if intervals.is_empty() { return none }
   if best_period(intervals) is some(period) { return :repeating(intervals.last_items(period)) }
 
-  recent = intervals.last_items(memory)
+  recent = intervals.last_items(averaging_span)
   :roughly(recent.sum() / recent.size)
 }
 
 pub type Ear {
-  pub readonly memory: Size,
+  pub readonly averaging_span: Size,  // how many intervals it averages when it hears no pattern
   pub readonly last_clack: Size? = none,  // tonight's
   pub readonly intervals: List<Size>,  // the whole season's
-  pub readonly remembered: Size,  // how many of those are from earlier nights
+  pub readonly earlier_count: Size,  // how many of those are from earlier nights
   pub readonly was_misled: Bool = false,  // by those, at a clack that tonight's alone foretold
   pub readonly heard: ProofOnly<List<Size>> = proof_only([]),  // the tick of each clack tonight
-} where memory >= 1
+} where averaging_span >= 1
   claim @last_clack == @heard.last()
   // Tonight's intervals follow on from the earlier ones, with nothing for the gap between nights.
-  claim @intervals.size == @remembered + max(@heard.size - 1, 0)
-  claim every i in 1..@heard.size { @intervals[@remembered + i - 1] == @heard[i] - @heard[i - 1] }
+  claim @intervals.size == @earlier_count + max(@heard.size - 1, 0)
+  claim every i in 1..@heard.size {
+    @intervals[@earlier_count + i - 1] == @heard[i] - @heard[i - 1]
+  }
 
 // It has heard nothing yet tonight, and these intervals on earlier nights.
-pub fn Ear.new(memory: Size, remembered: [Size] = []) -> Ear {
-  Ear { memory, intervals: copy remembered, remembered: remembered.size }
+pub fn Ear.new(averaging_span: Size, earlier_intervals: [Size] = []) -> Ear {
+  Ear { averaging_span, intervals: copy earlier_intervals, earlier_count: earlier_intervals.size }
 }
 
 pub fn Ear.hear(edit self, now: Size) {
-  claim @heard == old @heard + [now] and @remembered == old @remembered
+  claim @heard == old @heard + [now] and @earlier_count == old @earlier_count
   claim @last_clack == now
   claim if old @last_clack is some(last) {
     @intervals == old @intervals + [now - last]
@@ -195,7 +197,7 @@ pub fn Ear.hear(edit self, now: Size) {
 
   // Earlier nights can only once make it miss an exact rhythm that tonight alone would have taught.
   claim if old @was_misled { @was_misled }
-  spec tonight = (old @intervals)[old @remembered..]
+  spec tonight = (old @intervals)[old @earlier_count..]
   claim if (old self).prediction() returns expected {
     every beat: Beat {
       if beat.waver == 0
@@ -231,17 +233,19 @@ pub fn Ear.best_guess(self) -> Guess? {
   }
 
   // Until it hears a clack tonight, it guesses from its earlier nights.
-  claim if @heard.size == 0 { result == guess(@intervals[..@remembered], @memory) }
+  claim if @heard.size == 0 {
+    result == guess(@intervals[..@earlier_count], @averaging_span)
+  }
 
   if @was_misled { @tonights_pattern() else @seasons_guess() } else { @seasons_guess() }
 }
 
 // What it makes of the whole season.
-fn Ear.seasons_guess(self) -> Guess? { guess(@intervals, @memory) }
+fn Ear.seasons_guess(self) -> Guess? { guess(@intervals, @averaging_span) }
 
 // The pattern in tonight's intervals alone, if they have one.
 fn Ear.tonights_pattern(self) -> Guess? {
-  guessed = try guess(@intervals[@remembered..], @memory)
+  guessed = try guess(@intervals[@earlier_count..], @averaging_span)
   if guessed is :repeating(_) { guessed } else { none }
 }
 
@@ -255,7 +259,7 @@ fn Ear.is_misled_about(self, interval: Size) -> Bool {
 // The tick at which the next clack is expected.
 pub fn Ear.prediction(self) -> Size? {
   // It has none for a night's first clack, nor for the second if it remembers no interval.
-  claim (result is none) == (@heard.size == 0 or (@heard.size == 1 and @remembered == 0))
+  claim (result is none) == (@heard.size == 0 or (@heard.size == 1 and @earlier_count == 0))
 
   // Its guess begins with the time from the last clack that it heard to the one that it expects.
   claim if result is some(tick) {
@@ -270,7 +274,7 @@ pub fn Ear.prediction(self) -> Size? {
 
 // The intervals in which it's sure to find a rhythm.
 pub spec fn Ear.trusted(self) -> [Size] {
-  if @was_misled { @intervals[@remembered..] } else { @intervals }
+  if @was_misled { @intervals[@earlier_count..] } else { @intervals }
 }
 
 // This rhythm has been heard for two rounds or more, and its next clack is due now.

@@ -20,7 +20,7 @@ test "a steady run inside a longer pattern doesn't hide the pattern" {
   expect guess([90, 20, 20, 20, 90, 20, 20, 20], 1) == :repeating([90, 20, 20, 20])
 }
 
-test "with no pattern, a longer memory averages more intervals" {
+test "with no pattern, the guess is the average of as many intervals as its span" {
   expect guess([200, 20, 80], 1) == :roughly(80)
   expect guess([200, 20, 80], 2) == :roughly(50)
   expect guess([200, 20, 80], 9) == :roughly(100)
@@ -60,8 +60,8 @@ test "a steady run that twice ended in a pause is expected to again, until it go
 }
 
 // How many of tonight's clacks it fails to foresee, from the one that ends interval `from`.
-fn surprises(remembered: [Size], tonight: [Size], from: Size) -> Size {
-  var ear = Ear.new(3, remembered), now = 0, count = 0
+fn surprises(earlier_intervals: [Size], tonight: [Size], from: Size) -> Size {
+  var ear = Ear.new(3, earlier_intervals), now = 0, count = 0
   ear.hear(now)
   for i, interval in tonight {
     now += interval
