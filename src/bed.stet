@@ -1,15 +1,14 @@
 // A row of plants beside a tube's stone. Deer eat it from the outer end.
 
-// How many a full bed has.
-pub const plants = 6
+pub const plants_when_full = 6
 
 // A grazing deer takes a bite each tick.
 pub type Bed { pub readonly bites_per_plant: Size, pub readonly bites_left: Size }
   where bites_per_plant > 0
-  claim @bites_left <= plants * @bites_per_plant
+  claim @bites_left <= plants_when_full * @bites_per_plant
 
 pub fn Bed.new(whole_plants: Size, bites_per_plant: Size) -> Bed {
-  require whole_plants <= plants, bites_per_plant > 0
+  require whole_plants <= plants_when_full, bites_per_plant > 0
 
   claim result.standing() == whole_plants
 
@@ -25,8 +24,10 @@ pub fn Bed.plant(self, number: Size) -> Plant {
 }
 
 pub fn Bed.standing(self) -> Size {
-  claim result <= plants
-  claim every number in 1..=plants { (number <= result) == (@plant(number) is not :eaten) }
+  claim result <= plants_when_full
+  claim every number in 1..=plants_when_full {
+    (number <= result) == (@plant(number) is not :eaten)
+  }
 
   @bites_left.ceil_div(@bites_per_plant)
 }
@@ -35,7 +36,7 @@ pub fn Bed.is_bare(self) -> Bool { @bites_left == 0 }
 
 // The same bed at the next dusk, when its plants take this many bites.
 pub fn Bed.regrown(self, bites_per_plant: Size) -> Bed {
-  Bed.new(if @is_bare() { 0 } else { min(@standing() + 1, plants) }, bites_per_plant)
+  Bed.new(if @is_bare() { 0 } else { min(@standing() + 1, plants_when_full) }, bites_per_plant)
 }
 
 // How far a plant is from the stone. A pace is one column.

@@ -180,7 +180,7 @@ pub fn Deer.react(edit self, clacking: Tube, now: Size) -> Reaction {
 
   // No deer is past scaring: anywhere in its bed, five seconds' surprise from its own tube works.
   claim if clacking == @tube
-      and @paces <= bed.paces_to(bed.plants) + 1
+      and @paces <= bed.paces_to(bed.plants_when_full) + 1
       and not ((old @ear).prediction() is some(predicted)
         and (now - predicted).abs() < 5 * per_second) {
     @activity is :fleeing(_)

@@ -2,10 +2,10 @@ fn full_bed() -> Bed { Bed.new(6, bites_per_plant: 160) }
 
 // A doe that has heard clacks at these ticks, and has just taken her first bite.
 fn grazing_doe(clacks: [Size]) -> (Deer, Bed) {
-  var doe = Deer.new(:doe, :upper_left), plants = full_bed()
+  var doe = Deer.new(:doe, :upper_left), its_bed = full_bed()
   doe.learn(clacks)
-  while doe.activity is not :grazing { doe.step(edit plants) }
-  (doe, plants)
+  while doe.activity is not :grazing { doe.step(edit its_bed) }
+  (doe, its_bed)
 }
 
 fn reaction_after(clacks: [Size], clacking: Tube, now: Size) -> Reaction {
@@ -14,14 +14,14 @@ fn reaction_after(clacks: [Size], clacking: Tube, now: Size) -> Reaction {
 }
 
 test "an undisturbed deer eats each plant from right beside it, and then goes back to the woods" {
-  var visitor = Deer.new(each(Kind.all), :lower_right), plants = full_bed()
+  var visitor = Deer.new(each(Kind.all), :lower_right), its_bed = full_bed()
   for _ in 0..2000 {
-    before = plants
-    visitor.step(edit plants)
-    if plants != before { expect visitor.paces == 2 * before.standing() + 1 }
+    before = its_bed
+    visitor.step(edit its_bed)
+    if its_bed != before { expect visitor.paces == 2 * before.standing() + 1 }
   }
 
-  expect plants.standing() == 0 and visitor.paces == 26
+  expect its_bed.standing() == 0 and visitor.paces == 26
 }
 
 test "the further a clack is from the beat, early or late, the stronger the reaction" {
@@ -36,26 +36,26 @@ test "the same surprise does less from further away" {
 }
 
 test "a deer that bolts runs out of sight without eating, and comes back" {
-  var (doe, plants) = grazing_doe([])
-  before = plants
+  var (doe, its_bed) = grazing_doe([])
+  before = its_bed
   _ = doe.react(:upper_left, 0)
-  while doe.activity is :fleeing(_) { doe.step(edit plants) }
+  while doe.activity is :fleeing(_) { doe.step(edit its_bed) }
   expect doe.nose().column < 0
-  while doe.paces > plants.edge() { doe.step(edit plants) }
-  expect plants == before
-  doe.step(edit plants)
+  while doe.paces > its_bed.edge() { doe.step(edit its_bed) }
+  expect its_bed == before
+  doe.step(edit its_bed)
   expect doe.activity is :grazing
 }
 
 test "a deer that flinches stops eating for a tick for each point of fright" {
-  var (doe, plants) = grazing_doe([0, 100])
-  before = plants
+  var (doe, its_bed) = grazing_doe([0, 100])
+  before = its_bed
   felt = doe.fright_from(:upper_left, 240)
   _ = doe.react(:upper_left, 240)
-  for _ in 0..felt { doe.step(edit plants) }
-  expect plants == before
-  doe.step(edit plants)
-  expect plants != before
+  for _ in 0..felt { doe.step(edit its_bed) }
+  expect its_bed == before
+  doe.step(edit its_bed)
+  expect its_bed != before
 }
 
 test "a fainter clack doesn't shorten a bolt" {
@@ -68,19 +68,19 @@ test "a fainter clack doesn't shorten a bolt" {
 }
 
 test "a deer that bolts runs a pace for each point of fright" {
-  var (doe, plants) = grazing_doe([0, 100])
+  var (doe, its_bed) = grazing_doe([0, 100])
   now = each(290, 300)
   (start, felt) = (doe.paces, doe.fright_from(:upper_left, now))
   expect doe.react(:upper_left, now) is :bolts
-  while doe.activity is :fleeing(_) { doe.step(edit plants) }
+  while doe.activity is :fleeing(_) { doe.step(edit its_bed) }
   expect doe.paces == start + felt
 }
 
 test "deer that average fewer intervals walk faster" {
   waits = Kind.all.sorted_by(kind => Deer.new(kind, :upper_left).ear.averaging_span).map(kind => {
-    var visitor = Deer.new(kind, :upper_left), plants = full_bed(), ticks = 0
+    var visitor = Deer.new(kind, :upper_left), its_bed = full_bed(), ticks = 0
     while visitor.activity is not :grazing {
-      visitor.step(edit plants)
+      visitor.step(edit its_bed)
       ticks += 1
     }
 
@@ -91,27 +91,27 @@ test "deer that average fewer intervals walk faster" {
 }
 
 test "a deer is credited with a plant when it takes the last bite, and not before" {
-  var (doe, plants) = grazing_doe([])
-  for _ in 0..158 { doe.step(edit plants) }
-  expect doe.eaten == 0 and plants.standing() == 6
-  doe.step(edit plants)
-  expect doe.eaten == 1 and plants.standing() == 5
+  var (doe, its_bed) = grazing_doe([])
+  for _ in 0..158 { doe.step(edit its_bed) }
+  expect doe.eaten == 0 and its_bed.standing() == 6
+  doe.step(edit its_bed)
+  expect doe.eaten == 1 and its_bed.standing() == 5
 }
 
 test "a deer walks out from a bare bed at the pace that it walked in, once it's calm" {
-  var visitor = Deer.new(each(Kind.all), :upper_left), plants = Bed.new(1, bites_per_plant: 1)
+  var visitor = Deer.new(each(Kind.all), :upper_left), its_bed = Bed.new(1, bites_per_plant: 1)
   var ticks_in = 0, ticks_out = 0
   while visitor.paces > 3 {
-    visitor.step(edit plants)
+    visitor.step(edit its_bed)
     ticks_in += 1
   }
 
-  visitor.step(edit plants)
-  expect plants.is_bare() and visitor.react(:upper_right, 0) is :flinches
-  while visitor.is_startled() { visitor.step(edit plants) }
+  visitor.step(edit its_bed)
+  expect its_bed.is_bare() and visitor.react(:upper_right, 0) is :flinches
+  while visitor.is_startled() { visitor.step(edit its_bed) }
   expect visitor.paces == 3
   while visitor.paces < 26 {
-    visitor.step(edit plants)
+    visitor.step(edit its_bed)
     ticks_out += 1
   }
 
@@ -119,11 +119,11 @@ test "a deer walks out from a bare bed at the pace that it walked in, once it's 
 }
 
 test "a deer counts a bolt against its bed whichever tube caused it, until it takes another" {
-  var doe = Deer.new(:doe, :upper_left), plants = Bed.new(2, bites_per_plant: 160)
+  var doe = Deer.new(:doe, :upper_left), its_bed = Bed.new(2, bites_per_plant: 160)
   for count, tube in [Tube.upper_left, :lower_left] {
-    while doe.activity is not :grazing { doe.step(edit plants) }
+    while doe.activity is not :grazing { doe.step(edit its_bed) }
     expect doe.react(tube, 0) is :bolts and doe.bolts_here == count + 1
-    while doe.is_startled() { doe.step(edit plants) }
+    while doe.is_startled() { doe.step(edit its_bed) }
   }
 
   doe.go_to(:upper_right)
@@ -131,9 +131,9 @@ test "a deer counts a bolt against its bed whichever tube caused it, until it ta
 }
 
 test "neither a flinch nor a fright on the run counts against a bed" {
-  var (doe, plants) = grazing_doe([0, 100])
+  var (doe, its_bed) = grazing_doe([0, 100])
   expect doe.react(:upper_left, 240) is :flinches and doe.bolts_here == 0
   expect doe.react(:upper_left, 290) is :bolts and doe.bolts_here == 1
-  doe.step(edit plants)
+  doe.step(edit its_bed)
   expect doe.react(:upper_left, 300) is :bolts and doe.bolts_here == 1
 }

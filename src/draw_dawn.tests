@@ -80,7 +80,7 @@ test "each deer reports what it ate, and what it made of the clacks since it cam
   }
 
   expect tonight.herd.sum(visitor => visitor.eaten)
-    == tonight.beds.sum(plants => (960 - plants.bites_left) / 160)
+    == tonight.beds.sum(each_bed => (960 - each_bed.bites_left) / 160)
 }
 
 test "a deer that two quick clacks send on one run is said to have bolted once" {
@@ -110,9 +110,9 @@ test "dawn lists a deer that hadn't come, with its guess from earlier nights" {
   var first = Night.new(1)
   while first.now < 1000 { first.step() }
   dusk = first.following(seed: 2)
-  var plants: [Size; 4] = [0; 4]
-  plants[Int(dusk.all_deer()[0].tube)] = 1
-  var tonight = night.with_plants(dusk, plants)
+  var plants_by_bed: [Size; 4] = [0; 4]
+  plants_by_bed[Int(dusk.all_deer()[0].tube)] = 1
+  var tonight = night.with_plants(dusk, plants_by_bed)
   while not tonight.is_over() { tonight.step() }
   expect tonight.herd.size < 4
   for kind in Kind.all {
@@ -184,9 +184,9 @@ test "a deer that has heard only part of last night's pattern gives the rest of 
 
 test "a deer that was misled last night, and hadn't come tonight, guesses from the whole season" {
   dusk = second_dawn(one_two_three(5, then: [20]), one_two_three(4, then: [20])).following(seed: 3)
-  var plants: [Size; 4] = [0; 4]
-  plants[Int(dusk.all_deer()[0].tube)] = 1
-  var tonight = night.with_plants(dusk, plants)
+  var plants_by_bed: [Size; 4] = [0; 4]
+  plants_by_bed[Int(dusk.all_deer()[0].tube)] = 1
+  var tonight = night.with_plants(dusk, plants_by_bed)
   while not tonight.is_over() { tonight.step() }
   report = reports(tonight)[place_of_buck(tonight)]
   expect report[0] == "Buck: “1.0, 2.0, 3.0, 1.0, 2.0, 3.0… seconds, and again.”"

@@ -29,17 +29,17 @@ pub fn shown_paces(visitor: Deer, tonight: Night) -> Size {
   if is_behind { max(visitor.paces, other.paces + least_gap) } else { visitor.paces }
 }
 
-fn draw_bed(edit frame: Frame, tube: Tube, plants: Bed) {
+fn draw_bed(edit frame: Frame, tube: Tube, its_bed: Bed) {
   for paces in 1..deer.woods_paces {
     ground = tube.path(paces)
-    is_soil = paces <= bed.paces_to(bed.plants)
+    is_soil = paces <= bed.paces_to(bed.plants_when_full)
     frame.put(ground.column, ground.row, "▀", if is_soil { ink.wood } else { ink.moss })
   }
 
-  for number in 1..=plants.standing() {
+  for number in 1..=its_bed.standing() {
     root = tube.path(bed.paces_to(number))
     frame.put(root.column, root.row - 1, "Ψ", ink.leaf)
-    if plants.plant(number) is :whole {
+    if its_bed.plant(number) is :whole {
       frame.put(root.column, root.row - 2, "✿", ink.blossom(tube))
     }
   }

@@ -14,9 +14,10 @@ fn columns_of(visitor: Deer, row: Int, frame: Frame) -> List<Int> {
 
 test "a deer faces the woods all the way out from a bare bed, and is gone before it changes beds" {
   index = each(0..4)
-  var plants: [Size; 4] = [6; 4]
-  plants[index] = 0
-  var tonight = night.with_herd([:upper_left, :upper_right, :lower_left, :lower_right], plants)
+  var plants_by_bed: [Size; 4] = [6; 4]
+  plants_by_bed[index] = 0
+  var tonight =
+    night.with_herd([:upper_left, :upper_right, :lower_left, :lower_right], plants_by_bed)
   (tube, stone) = (Tube.all[index], Tube.all[index].stone())
   while tonight.herd[index].tube == tube {
     tonight.step()

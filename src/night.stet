@@ -56,7 +56,7 @@ pub type Night {
   // The spring has given a drop for each tick, and every one of them is still somewhere.
   claim @works.all_water() == @now
   // Each of dusk's plants is either standing or credited to one deer.
-  claim @plants_at_dusk == @beds.sum(plants => plants.standing()) + @herd.sum(one => one.eaten)
+  claim @plants_at_dusk == @beds.sum(each_bed => each_bed.standing()) + @herd.sum(one => one.eaten)
   claim every visitor in @herd { visitor.paces >= @beds[Int(visitor.tube)].edge() }
   // No bed has more than two deer, even counting those that have yet to come.
   claim every tube: Tube { places_taken(tube, @herd, @awaited) <= 2 }
@@ -80,7 +80,7 @@ spec fn ticks_heard_by(index: Int, clacks: [Clack]) -> [Size] {
 pub fn Night.new(seed: Int) -> Night {
   claim result.number == 1 and result.now == 0 and result.plants_at_dusk == 24
 
-  at_dusk(1, [Bed.new(bed.plants, bites_per_plant(1)); 4], veterans: [], seed)
+  at_dusk(1, [Bed.new(bed.plants_when_full, bites_per_plant(1)); 4], veterans: [], seed)
 }
 
 // The night after this one, in the same garden and with the same deer.
@@ -101,7 +101,7 @@ pub fn Night.following(self, seed: Int) -> Night {
 
   number = @number + 1
   var beds = @beds
-  for edit plants in beds { plants = plants.regrown(bites_per_plant(number)) }
+  for edit each_bed in beds { each_bed = each_bed.regrown(bites_per_plant(number)) }
   at_dusk(number, beds, veterans: @all_deer(), seed)
 }
 
@@ -123,7 +123,7 @@ fn at_dusk(number: Number, beds: [Bed; 4], veterans: [Deer], seed: Int) -> Night
 
   prove awaited.map(arrival => arrival.tube) == tubes
   prove every tube: Tube { tubes.count(drawn => drawn == tube) == 1 }
-  plants_at_dusk = beds.sum(plants => plants.standing())
+  plants_at_dusk = beds.sum(each_bed => each_bed.standing())
   Night { number, plants_at_dusk, works: Waterworks.new(), beds, awaited }
 }
 
@@ -131,7 +131,7 @@ fn at_dusk(number: Number, beds: [Bed; 4], veterans: [Deer], seed: Int) -> Night
 pub fn Night.is_over(self) -> Bool {
   claim result == (@now == 120 * ticks.per_second or @surviving_plants() == 0)
 
-  @now == dawn or @beds.all(plants => plants.is_bare())
+  @now == dawn or @beds.all(each_bed => each_bed.is_bare())
 }
 
 pub fn Night.bed_by(self, tube: Tube) -> Bed { @beds[Int(tube)] }
@@ -156,11 +156,11 @@ pub fn Night.flip(edit self, gate: Gate) {
 pub fn Night.surviving_plants(self) -> Size {
   // Every plant that has a bite left counts, in every bed, and no other does.
   claim result == Tube.all.sum(tube => {
-    range_list(0, bed.plants)
+    range_list(0, bed.plants_when_full)
       .count(inner => @bed_by(tube).bites_left > inner * @bed_by(tube).bites_per_plant)
   })
 
-  @beds.sum(plants => plants.standing())
+  @beds.sum(each_bed => each_bed.standing())
 }
 
 // The strongest reaction that the deer at this place in the herd had to a clack in `span` ticks
@@ -336,8 +336,8 @@ fn step_all(edit herd: List<Deer>, edit beds: [Bed; 4]) {
   claim herd.size == old herd.size
   claim every i, visitor in herd { has_stepped((old herd)[i], visitor) }
   claim every visitor in herd { visitor.paces >= beds[Int(visitor.tube)].edge() }
-  claim beds.sum(plants => plants.standing()) + herd.sum(one => one.eaten)
-    == (old beds).sum(plants => plants.standing()) + (old herd).sum(one => one.eaten)
+  claim beds.sum(each_bed => each_bed.standing()) + herd.sum(one => one.eaten)
+    == (old beds).sum(each_bed => each_bed.standing()) + (old herd).sum(one => one.eaten)
   claim every i in 0..4 {
     beds[i].bites_left <= (old beds)[i].bites_left
       and beds[i].bites_per_plant == (old beds)[i].bites_per_plant

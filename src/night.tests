@@ -259,16 +259,16 @@ test "the best drumming that's been found wins about two seasons in three" {
   expect wins_in(100, :drumming(keys, spell)) == wins
 }
 
-fn beds_with(plants: [Size; 4], bites: Size) -> [Bed; 4] {
+fn beds_with(plants_by_bed: [Size; 4], bites: Size) -> [Bed; 4] {
   var beds = [Bed.new(0, bites); 4]
-  for i, count in plants { beds[i] = Bed.new(count, bites) }
+  for i, count in plants_by_bed { beds[i] = Bed.new(count, bites) }
   beds
 }
 
 // The same dusk, but with this many plants in each bed.
-pub fn with_plants(dusk: Night, plants: [Size; 4]) -> Night {
-  beds = beds_with(plants, bites_per_plant(dusk.number))
-  Night { ..dusk, beds, plants_at_dusk: plants.sum() }
+pub fn with_plants(dusk: Night, plants_by_bed: [Size; 4]) -> Night {
+  beds = beds_with(plants_by_bed, bites_per_plant(dusk.number))
+  Night { ..dusk, beds, plants_at_dusk: plants_by_bed.sum() }
 }
 
 // The same dusk, but with plants so tough that the night runs for its whole two minutes.
@@ -276,7 +276,7 @@ pub fn with_tough_plants(dusk: Night) -> Night {
   Night { ..dusk, beds: [Bed.new(6, bites_per_plant: dawn); 4] }
 }
 
-fn Night.plants_by_bed(self) -> List<Size> { @beds.map(plants => plants.standing()) }
+fn Night.plants_by_bed(self) -> List<Size> { @beds.map(each_bed => each_bed.standing()) }
 
 test "at the next dusk the plants are whole, and a bed that's neither bare nor full has one more" {
   var night = with_plants(Night.new(1), [6, 3, 1, 0])
@@ -377,7 +377,7 @@ pub fn second_night(seed: Int) -> Night {
 
 // All four deer have come, drawn for the beds in order, and are at these beds. Then the beds are
 // left with these plants.
-pub fn with_herd(tubes: [Tube; 4], plants: [Size; 4]) -> Night {
+pub fn with_herd(tubes: [Tube; 4], plants_by_bed: [Size; 4]) -> Night {
   var night = with_draw(with_tough_plants(Night.new(1)), Tube.all)
   while night.herd.size < 4 { night.step() }
   for i, edit visitor in night.herd {
@@ -388,8 +388,8 @@ pub fn with_herd(tubes: [Tube; 4], plants: [Size; 4]) -> Night {
     visitor = moved
   }
 
-  beds = beds_with(plants, bites: dawn)
-  Night { ..night, beds, plants_at_dusk: plants.sum() }
+  beds = beds_with(plants_by_bed, bites: dawn)
+  Night { ..night, beds, plants_at_dusk: plants_by_bed.sum() }
 }
 
 // The same night at its last tick, with this many bites left in each bed.
@@ -401,8 +401,8 @@ pub fn just_before_dawn(tonight: Night, bites: [Size; 4]) -> Night {
   }
 
   night.beds = tonight.beds
-  for i, edit plants in night.beds {
-    while plants.bites_left > bites[i] { plants.bite() }
+  for i, edit its_bed in night.beds {
+    while its_bed.bites_left > bites[i] { its_bed.bite() }
   }
 
   night
@@ -441,14 +441,14 @@ test "a deer passes over a fuller bed that has two deer already" {
 }
 
 test "of beds with as many plants, a deer takes the first of upper left and right, lower left and right" {
-  (plants, leaver, expected) = each(
+  (plants_by_bed, leaver, expected) = each(
     ([Size(0), 4, 4, 2], 0, Tube.upper_right),
     ([Size(4), 4, 4, 0], 3, Tube.upper_left),
     ([Size(0), 3, 4, 4], 0, Tube.lower_left),
     ([Size(0), 3, 3, 4], 0, Tube.lower_right),
   )
 
-  var night = with_herd([:upper_left, :upper_right, :lower_left, :lower_right], plants)
+  var night = with_herd([:upper_left, :upper_right, :lower_left, :lower_right], plants_by_bed)
   while night.herd[leaver].tube == Tube.all[leaver] { night.step() }
   expect night.herd[leaver].tube == expected
 }
@@ -479,11 +479,11 @@ test "all through a season, plants are accounted for, and deer move on only as t
   while night.surviving_plants() > 0 and not (night.is_over() and night.number == 5) {
     if night.is_over() { (night, bolts) = (night.following(rng.below(1000)), [0; 4]) }
     if rng.below(spell) == 0 { night.flip(Gate.all[rng.below(3)]) }
-    plants = night.beds
+    beds_before = night.beds
     places = night.herd.map(visitor => (visitor.tube, visitor.paces, visitor.activity))
     night.step()
     expect night.plants_at_dusk == night.surviving_plants() + night.herd.sum(one => one.eaten)
-    expect every i in 0..4 { night.beds[i].bites_left <= plants[i].bites_left }
+    expect every i in 0..4 { night.beds[i].bites_left <= beds_before[i].bites_left }
     expect Tube.all.all(tube => night.herd.count(visitor => visitor.tube == tube) <= 2)
     for i, (tube, paces, activity) in places {
       visitor = night.herd[i]
@@ -587,10 +587,10 @@ test "a deer that's scared off passes over a bare bed, and takes the next though
 }
 
 fn Night.leave_bites(edit self, tube: Tube, bites: Size) {
-  edit plants = @beds[Int(tube)]
-  @plants_at_dusk -= plants.standing()
-  while plants.bites_left > bites { plants.bite() }
-  @plants_at_dusk += plants.standing()
+  edit its_bed = @beds[Int(tube)]
+  @plants_at_dusk -= its_bed.standing()
+  while its_bed.bites_left > bites { its_bed.bite() }
+  @plants_at_dusk += its_bed.standing()
 }
 
 test "three flinches, a bolt and a fright on the run are one bolt, so the deer walks back" {
@@ -640,13 +640,13 @@ test "a deer's count starts again at dusk" {
 }
 
 test "a deer that's scared off passes over a bed that has two deer, or stays if no other has room" {
-  (plants, last_bed, expected) = each(
+  (plants_by_bed, last_bed, expected) = each(
     ([Size(6), 6, 6, 6], Tube.lower_left, Tube.lower_right),
     ([Size(6), 6, 6, 0], Tube.lower_left, Tube.lower_left),
     ([Size(6), 6, 0, 0], Tube.upper_left, Tube.upper_left),
   )
 
-  var night = with_herd([:upper_left, :upper_right, :upper_right, last_bed], plants)
+  var night = with_herd([:upper_left, :upper_right, :upper_right, last_bed], plants_by_bed)
   expect bed_after_scare(edit night, 0) is :upper_left
   expect bed_after_scare(edit night, 0) == expected and night.herd[0].bolts_here == 0
 }
@@ -672,10 +672,11 @@ test "of two deer whose second runs end together, the one that came first gets t
 }
 
 // Where the rules send a deer that's calm and in the woods. `places` has every deer's bed.
-fn modeled_bed(own: Tube, bolts: Int, places: [Tube], plants: [Size]) -> Tube {
-  open = Tube.all.filter(tube => plants[Int(tube)] > 0 and places.count(one => one == tube) < 2)
-  if plants[Int(own)] == 0 {
-    return open.sorted_by(tube => -plants[Int(tube)]).first() else own
+fn modeled_bed(own: Tube, bolts: Int, places: [Tube], plants_by_bed: [Size]) -> Tube {
+  open =
+    Tube.all.filter(tube => plants_by_bed[Int(tube)] > 0 and places.count(one => one == tube) < 2)
+  if plants_by_bed[Int(own)] == 0 {
+    return open.sorted_by(tube => -plants_by_bed[Int(tube)]).first() else own
   }
 
   if bolts < 2 { return own }
@@ -695,11 +696,14 @@ fn check_season_against_model(seed: Int, is_cunning: Bool) -> Int {
     while not night.is_over() {
       if is_cunning and night.now % 10 == 0 { night.aim_at(cunning_choice(night)) }
       if not is_cunning and rng.below(spell) == 0 { night.flip(Gate.all[rng.below(3)]) }
-      (come, heard, plants) = (night.herd.size, night.clacks.size, night.plants_by_bed())
+      (come, heard, plants_by_bed) = (night.herd.size, night.clacks.size, night.plants_by_bed())
       night.step()
 
       // A deer that comes chooses before any other moves or eats.
-      if night.herd.size > come { places[come] = modeled_bed(places[come], 0, places, plants) }
+      if night.herd.size > come {
+        places[come] = modeled_bed(places[come], 0, places, plants_by_bed)
+      }
+
       for i, visitor in night.herd {
         is_fleeing = visitor.activity is :fleeing(_)
         if is_fleeing and not was_fleeing[i] { bolts[i] += 1 }

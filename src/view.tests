@@ -196,14 +196,14 @@ test "in any garden, a deer that's scared off twice goes where the card says" (
   is_spared: [Bool; 4],
 ) {
   // No bed has three deer, and only one that has none may be bare, so the others stay put.
-  var plants: [Size; 4] = [6; 4]
+  var plants_by_bed: [Size; 4] = [6; 4]
   for i, tube in Tube.all {
     visitors = tubes.count(other => other == tube)
     if visitors > 2 { return }
-    if visitors == 0 and not is_spared[i] { plants[i] = 0 }
+    if visitors == 0 and not is_spared[i] { plants_by_bed[i] = 0 }
   }
 
-  var tonight = night.with_herd(tubes, plants)
+  var tonight = night.with_herd(tubes, plants_by_bed)
   expect night.bed_after_scare(edit tonight, 0) == tubes[0]
   expected = bed_by_the_card(tonight)
   expect night.bed_after_scare(edit tonight, 0) == expected
@@ -233,7 +233,7 @@ test "the top line counts the plants, and the moon tells the time" {
 
 test "after a night of leaving the gates alone, nothing is left and every deer knows the rhythm" {
   var screen = Screen.new()
-  while screen.game.tonight.beds.sum(plants => plants.bites_left) > 1 { screen.game.step() }
+  while screen.game.tonight.beds.sum(each_bed => each_bed.bites_left) > 1 { screen.game.step() }
   expect not screen.text().contains("survived")
   screen.wait(1)
   report = screen.text()
@@ -392,9 +392,9 @@ test "each deer shows its own reaction to a clack, above its own head" {
 // This calls `check` with each picture in which two deer are at one bed, and the nearer of them
 // first.
 fn watch_pairs(seed: Int, check: fn(Night, Size, Size, List<Text>)) {
-  var plants: [Size; 4] = [6, 6, 0, 0], rng = random.new(seed), pairs = 0
-  rng.shuffle(edit plants)
-  var tonight = night.with_plants(Night.new(seed), plants)
+  var plants_by_bed: [Size; 4] = [6, 6, 0, 0], rng = random.new(seed), pairs = 0
+  rng.shuffle(edit plants_by_bed)
+  var tonight = night.with_plants(Night.new(seed), plants_by_bed)
   while tonight.now < 1200 and not tonight.is_over() {
     if rng.below(40) == 0 { tonight.flip(Gate.all[rng.below(3)]) }
     tonight.step()
@@ -571,11 +571,11 @@ test "a deer that leaves a bare bed and lies down isn't seen from when it's away
 
   // The opposite corner has the last two plants, and two deer. The fourth deer has a bare bed too.
   (index, bare) = (each(0..4), each(0..4))
-  var tubes = [Tube.all[3 - bare]; 4], plants: [Size; 4] = [0; 4]
+  var tubes = [Tube.all[3 - bare]; 4], plants_by_bed: [Size; 4] = [0; 4]
   tubes[index] = Tube.all[bare]
   tubes[3 - index] = Tube.all[(bare + 2) % 4]
-  plants[3 - bare] = 2
-  var tonight = night.with_herd(tubes, plants)
+  plants_by_bed[3 - bare] = 2
+  var tonight = night.with_herd(tubes, plants_by_bed)
   kind = tonight.herd[index].kind
   while not is_said_to_be_away(kind, picture(playing(tonight))) { tonight.step() }
   while not tonight.is_over() {
