@@ -243,22 +243,40 @@ pub fn Deer.step(edit self, edit its_bed: Bed) {
       @paces += 1
       @activity = if paces > 1 { :fleeing(paces - 1) } else { :walking(0) }
     }
-    _ if its_bed.is_bare() and @is_in_the_woods() => {}
-    :walking(ticks) if its_bed.is_bare() => @walk(ticks + 1, outward: 1)
-    :walking(ticks) if @paces > its_bed.edge() => @walk(ticks + 1, outward: -1)
-    _ if its_bed.is_bare() or @paces > its_bed.edge() => @activity = :walking(0)
-    else => {
-      @activity = :grazing
-      before = its_bed.standing()
-      its_bed.bite()
-      if its_bed.standing() < before { @eaten += 1 }
+    :walking(_) | :grazing | :resting => match @errand(its_bed) {
+      :wait => {}
+      :walk_out => @walk(outward: 1)
+      :walk_in => @walk(outward: -1)
+      :graze => @graze(edit its_bed)
     }
   }
 }
 
-fn Deer.walk(edit self, ticks: Size, outward: Int) {
-  if ticks == @kind.ticks_per_pace { @paces += outward }
-  @activity = :walking(ticks % @kind.ticks_per_pace)
+// What a deer does when it isn't startled. It waits in the woods until `go_to` gives it a bed.
+type Errand = wait | walk_out | walk_in | graze
+
+fn Deer.errand(self, its_bed: Bed) -> Errand {
+  if its_bed.is_bare() {
+    if @is_in_the_woods() { :wait } else { :walk_out }
+  } else {
+    if @paces > its_bed.edge() { :walk_in } else { :graze }
+  }
+}
+
+fn Deer.walk(edit self, outward: Int) {
+  if @activity is :walking(ticks) {
+    if ticks + 1 == @kind.ticks_per_pace { @paces += outward }
+    @activity = :walking((ticks + 1) % @kind.ticks_per_pace)
+  } else {
+    @activity = :walking(0)  // It takes a tick to set off.
+  }
+}
+
+fn Deer.graze(edit self, edit its_bed: Bed) {
+  @activity = :grazing
+  before = its_bed.standing()
+  its_bed.bite()
+  if its_bed.standing() < before { @eaten += 1 }
 }
 
 // Starts in toward the bed by this tube, or lies down if there's none to go to. Its earlier bolts
