@@ -4,6 +4,7 @@ import ./deer { Deer }
 import ./draw_garden { shown_paces }
 import ./ink { put_centered }
 import ./night { Clack, Impression, Night }
+import ./sprites { columns_to_crown, deer_columns, deer_rows }
 
 // How a clack looks as it rings out, with each picture lasting `ticks_per_ring`.
 const rings: [Text; 3] = ["CLACK", "( CLACK )", "(( CLACK ))"]
@@ -46,7 +47,8 @@ fn remark_paces(visitor: Deer, tonight: Night) -> Size {
   paces = shown_paces(visitor, tonight)
 
   // A deer that's leaving a bare bed has its head at its outer end.
-  head = paces + if tonight.bed_by(visitor.tube).is_bare() { 6 } else { 2 }
+  is_leaving = tonight.bed_by(visitor.tube).is_bare()
+  head = paces + if is_leaving { deer_columns - 1 - columns_to_crown } else { columns_to_crown }
   other = tonight.companion_of(visitor) else return head
   gap = paces - shown_paces(other, tonight)
   head + gap.sign() * max(remark_columns - gap.abs(), 0).ceil_div(2)
@@ -54,10 +56,11 @@ fn remark_paces(visitor: Deer, tonight: Night) -> Size {
 
 fn draw_remark(edit frame: Frame, visitor: Deer, tonight: Night, impression: Impression) {
   head = visitor.tube.path(remark_paces(visitor, tonight))
+  row_above = head.row - deer_rows - 1
   put_centered(
     edit frame,
     head.column,
-    head.row - 5,
+    row_above,
     remark(impression),
     ink.mood(impression.reaction),
   )

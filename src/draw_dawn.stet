@@ -2,25 +2,23 @@
 // each deer's best guess at the rhythm.
 import extra/tui { Frame }
 import ./deer { Deer }
+import ./draw_forecast { ticks_per_column }
 import ./game { Game }
 import ./ink { put_centered }
-import ./layout { at }
+import ./layout { at, middle_column }
 import ./night { Night }
 import ./rhythm { Guess }
 import ./season { Count, Score }
 import ./sprites
 import ./ticks { as_seconds }
 
-const middle_column = 39
 const text_column = 14
 const first_deer_row = 8
-const rows_per_deer = 4
 
 // As many intervals as fit on a line.
 const most_listed = 6
 
 const strip_columns = 62
-const ticks_per_column = 5
 
 // `share` is how many of dusk's plants survived, in twenty-fourths.
 table verdict(share: Size) -> Str {
@@ -78,10 +76,10 @@ fn draw_sunrise(edit frame: Frame) {
 }
 
 fn draw_deer(edit frame: Frame, tonight: Night, visitor: Deer, index: Size) {
-  top = first_deer_row + index * rows_per_deer
+  top = first_deer_row + index * sprites.deer_rows
   coat = ink.coat(visitor.kind)
   portrait = sprites.of_deer(visitor, tonight.now)
-  sprites.draw(edit frame, portrait, at(text_column - 4, top + rows_per_deer), :left, coat)
+  sprites.draw(edit frame, portrait, at(text_column - 4, top + sprites.deer_rows), :left, coat)
 
   guess = visitor.ear.best_guess()
   frame.put(text_column, top + 1, "{visitor.kind.title}: “{in_words(guess)}”", coat)

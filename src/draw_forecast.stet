@@ -3,14 +3,15 @@
 import extra/tui { Frame }
 import ./deer { Deer, Reaction }
 import ./ink { put_centered }
-import ./layout { Tube }
+import ./layout { Tube, middle_column }
 import ./night { Night }
 
 const legend_row = 19
 const first_column = 9
-const now_column = 39
 const last_column = 77
-const ticks_per_column = 5
+
+// The scale of a lane, which dawn's strips share so that a guess looks as it did in the night.
+pub const ticks_per_column = 5
 
 table arrow(tube: Tube) -> Str {
   :upper_left  => "↖"
@@ -33,7 +34,7 @@ table verb(reaction: Reaction) -> Str {
 
 pub fn draw(edit frame: Frame, tonight: Night) {
   draw_legend(edit frame)
-  for tube in Tube.all { frame.put(now_column, lane_row(tube), "│", ink.plain) }
+  for tube in Tube.all { frame.put(middle_column, lane_row(tube), "│", ink.plain) }
   for i in 0..tonight.herd.size {
     draw_caption(edit frame, tonight, i)
     draw_lane(edit frame, tonight, i)
@@ -77,15 +78,15 @@ fn draw_lane(edit frame: Frame, tonight: Night, index: Size) {
   row = lane_row(visitor.drawn_for)
   frame.put(1, row, "{arrow(visitor.tube)} {visitor.kind.title}", ink.coat(visitor.kind))
 
-  for ahead in 1..=last_column - now_column {
+  for ahead in 1..=last_column - middle_column {
     reaction = forecast(visitor, tonight.now + ahead * ticks_per_column)
-    frame.put(now_column + ahead, row, glyph(reaction), ink.mood(reaction))
+    frame.put(middle_column + ahead, row, glyph(reaction), ink.mood(reaction))
   }
 
-  for back in 0..=now_column - first_column {
+  for back in 0..=middle_column - first_column {
     start = tonight.now - back * ticks_per_column
     if tonight.strongest_impression(index, start, ticks_per_column) is some(impression) {
-      frame.put(now_column - back, row, "●", ink.mood(impression.reaction))
+      frame.put(middle_column - back, row, "●", ink.mood(impression.reaction))
     }
   }
 
@@ -96,6 +97,6 @@ fn draw_lane(edit frame: Frame, tonight: Night, index: Size) {
 
 // Returns none for a tick that's off either end of the lane.
 fn column_of(tick: Size, now: Size) -> Int? {
-  column = now_column + (tick - now).floor_div(ticks_per_column)
+  column = middle_column + (tick - now).floor_div(ticks_per_column)
   if first_column <= column <= last_column { column } else { none }
 }

@@ -2,9 +2,9 @@
 import extra/tui { Frame }
 import ./game { Game, Phase }
 import ./ink { put_centered }
+import ./layout { middle_column }
 import ./night
 
-const middle_column = 39
 const sky_columns = 21
 
 table keys(phase: Phase) -> Str {

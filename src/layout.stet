@@ -1,6 +1,11 @@
 // The plan of the garden. The rules and the picture both work from it, so water goes where its
 // channel is drawn, and a deer is as far from a tube as it looks.
 
+// The size of the whole picture. The garden is the same on both sides of its middle column.
+pub const columns = 79
+pub const rows = 24
+pub const middle_column = columns / 2
+
 // A cell of the screen.
 pub data Point { column: Int, row: Int }
 
@@ -18,7 +23,7 @@ pub fn Side.opposite(self) -> Side {
 
 pub table Gate | place: Point {
   left         | at(35, 4)
-  middle       | at(39, 3)
+  middle       | at(middle_column, 3)
   right        | at(43, 4)
 }
 
@@ -47,8 +52,8 @@ pub fn Tube.path(self, paces: Size) -> Point {
   at(@stone().column + paces * @side.outward, @stone().row)
 }
 
-pub const spring = at(39, 1)
-pub const pond = at(39, 19)
+pub const spring = at(middle_column, 1)
+pub const pond = at(middle_column, 19)
 
 pub type Source = spring | gate(Gate, Side) | tube(Tube)
 pub type Outlet = gate(Gate) | tube(Tube) | pond
@@ -76,8 +81,8 @@ table bends(channel: Channel) -> List<Point> {
   :to_lower_right                         => [at(41, 4), at(41, 11), at(45, 11)]
   :to_upper_right                         => [at(45, 4)]
   :under_upper_left or :under_upper_right => []
-  :under_lower_left                       => [at(33, 17), at(39, 17)]
-  :under_lower_right                      => [at(45, 17), at(39, 17)]
+  :under_lower_left                       => [at(33, 17), at(middle_column, 17)]
+  :under_lower_right                      => [at(45, 17), at(middle_column, 17)]
 }
 
 fn Source.place(self) -> Point {

@@ -19,8 +19,12 @@ pub table crown(kind: Kind) -> Str {
 
 // From its tail to its nose, in any pose.
 pub const deer_columns = 9
+pub const deer_rows = 4
 
-pub fn of_deer(visitor: Deer, now: Size) -> [Text; 4] {
+// How far back from its nose the middle of its crown is, when its head is up.
+pub const columns_to_crown = 2
+
+pub fn of_deer(visitor: Deer, now: Size) -> [Text; deer_rows] {
   top = crown(visitor.kind)
   body = if visitor.kind is :fawn { "▀▓▓▓▓▓" } else { "▀█████" }
   jaw = if now / 5 % 2 == 0 { "▄" } else { "█" }

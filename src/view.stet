@@ -12,24 +12,21 @@ import ./ink
 import ./layout { Gate }
 import ./ticks
 
-const columns_needed = 79
-const rows_needed = 24
-
 // This runs again after every key or timer, so it only changes the state inside a handler.
 pub fn show(edit game: Game) {
   if is_letter_pressed('Q') { ui.quit() }
   ui.with_size((columns, rows) => {
     // The night waits while it can't be seen.
-    if columns < columns_needed or rows < rows_needed {
+    if columns < layout.columns or rows < layout.rows {
       return ui.text(
-        "The garden needs {columns_needed} columns and {rows_needed} rows. Enlarge the window, or press Q to quit."
+        "The garden needs {layout.columns} columns and {layout.rows} rows. Enlarge the window, or press Q to quit."
       )
     }
 
     respond(edit game)
     ui.canvas((edit frame) => {
       darken(edit frame)
-      frame.put_frame((columns - columns_needed) / 2, (rows - rows_needed) / 2, picture(game))
+      frame.put_frame((columns - layout.columns) / 2, (rows - layout.rows) / 2, picture(game))
     })
   })
 }
@@ -47,7 +44,7 @@ fn respond(edit game: Game) {
 }
 
 fn picture(game: Game) -> Frame {
-  var frame = Frame.new((columns_needed, rows_needed))
+  var frame = Frame.new((layout.columns, layout.rows))
   darken(edit frame)
   if game.phase is :dawn {
     draw_dawn.draw(edit frame, game)
