@@ -3,8 +3,8 @@
 import ./bed { Bed }
 import ./fright { Percent }
 import ./layout { Point, Tube }
+import ./promised
 import ./rhythm { Beat, Ear }
-import ./ticks { per_second }
 
 // `averaging_span` is how many intervals it averages when it hears no pattern.
 pub table Kind | title: Str | averaging_span: Size | ticks_per_pace: Size {
@@ -67,8 +67,8 @@ pub fn Deer.new(kind: Kind, tube: Tube, earlier_intervals: [Size] = []) -> Deer 
 pub fn Deer.nose(self) -> Point { @tube.path(@paces) }
 
 pub fn Deer.is_in_the_woods(self) -> Bool {
-  // Then its nose is off the screen's 79 columns, and the rest of it is further out.
-  claim result == not (0 <= @nose().column < 79)
+  // Then its nose is off the screen, and the rest of it is further out.
+  claim result == not (0 <= @nose().column < promised.screen_columns)
 
   @paces >= woods_paces
 }
@@ -88,12 +88,15 @@ spec fn Deer.squared_distance_to(self, tube: Tube) -> Int {
   across * across + 4 * down * down
 }
 
+// It expects a clack within 0.3 seconds of this tick.
+pub spec fn Deer.foresees(self, now: Int) -> Bool {
+  @ear.prediction() is some(predicted) and (now - predicted).abs() <= promised.slack
+}
+
 // The fright that it would get if this tube clacked at this tick.
 pub fn Deer.fright_from(self, clacking: Tube, now: Size) -> Percent {
   // A clack within 0.3 seconds of its prediction is no fright at all.
-  claim if @ear.prediction() is some(predicted) and (now - predicted).abs() <= 3 * per_second / 10 {
-    result == 0
-  }
+  claim if @foresees(now) { result == 0 }
 
   // Nor does any clack disturb it from across the garden.
   claim if @squared_distance_to(clacking) > 42 * 42 { reaction_to(result) is :ignores }
@@ -167,14 +170,14 @@ pub fn Deer.react(edit self, clacking: Tube, now: Size) -> Reaction {
   claim every beat: Beat {
     if (old @ear).is_on_the_beat(beat, now)
         and not beat.is_in_longer_pattern((old @ear).trusted()) {
-      result is :ignores or (result is :flinches and beat.waver > 2 * per_second / 10)
+      result is :ignores or (result is :flinches and beat.waver > promised.steady_waver)
     }
   }
 
   // No history keeps a rhythm working for good.
   claim every beat: Beat {
     if (old @ear).is_on_the_beat(beat, now) and beat.has_outlasted_the_rest((old @ear).trusted()) {
-      result is :ignores or (result is :flinches and beat.waver > 2 * per_second / 10)
+      result is :ignores or (result is :flinches and beat.waver > promised.steady_waver)
     }
   }
 
@@ -182,7 +185,7 @@ pub fn Deer.react(edit self, clacking: Tube, now: Size) -> Reaction {
   claim if clacking == @tube
       and @paces <= bed.paces_to(bed.plants_when_full) + 1
       and not ((old @ear).prediction() is some(predicted)
-        and (now - predicted).abs() < 5 * per_second) {
+        and (now - predicted).abs() < promised.utter_miss) {
     @activity is :fleeing(_)
   }
 

@@ -2,6 +2,7 @@
 import random
 import ./layout { Gate, Tube }
 import ./night { Night }
+import ./promised
 import ./season { Count, Score }
 
 // The opening is the sitting's first dusk, which has the instructions over it.
@@ -30,7 +31,7 @@ pub fn Game.go_on(edit self) {
           @tonight.bed_by(tube).standing() == survivors + if 1 <= survivors <= 5 { 1 } else { 0 }
         }
       } else {
-        @tonight.number == 1 and @tonight.plants_at_dusk == 24
+        @tonight.number == 1 and @tonight.plants_at_dusk == promised.plants_at_first_dusk
       }
   }
 

@@ -4,6 +4,7 @@ import ./bed { Bed }
 import ./deer { Deer, Kind, Reaction }
 import ./fright
 import ./layout { Gate, Tube }
+import ./promised
 import ./rhythm
 import ./ticks
 import ./waterworks { Waterworks }
@@ -59,9 +60,13 @@ pub type Night {
   claim @plants_at_dusk == @beds.sum(each_bed => each_bed.standing()) + @herd.sum(one => one.eaten)
   claim every visitor in @herd { visitor.paces >= @beds[Int(visitor.tube)].edge() }
   // No bed has more than two deer, even counting those that have yet to come.
-  claim every tube: Tube { places_taken(tube, @herd, @awaited) <= 2 }
+  claim every tube: Tube {
+    places_taken(tube, @herd, @awaited) <= promised.most_deer_per_bed
+  }
   // A second bolt only stands against a bed until it ends.
-  claim every visitor in @herd { visitor.bolts_here < 2 or visitor.activity is :fleeing(_) }
+  claim every visitor in @herd {
+    visitor.bolts_here < promised.bolts_per_bed or visitor.activity is :fleeing(_)
+  }
   // Each deer has heard every clack since it came, and no others.
   claim every clack in @clacks { clack.impressions.size <= @herd.size }
   claim every i, visitor in @herd { visitor.ear.heard == ticks_heard_by(i, @clacks) }
@@ -78,7 +83,9 @@ spec fn ticks_heard_by(index: Int, clacks: [Clack]) -> [Size] {
 
 // The first night of a season.
 pub fn Night.new(seed: Int) -> Night {
-  claim result.number == 1 and result.now == 0 and result.plants_at_dusk == 24
+  claim result.number == 1
+    and result.now == 0
+    and result.plants_at_dusk == promised.plants_at_first_dusk
 
   at_dusk(1, [Bed.new(bed.plants_when_full, bites_per_plant(1)); 4], veterans: [], seed)
 }
@@ -129,7 +136,7 @@ fn at_dusk(number: Number, beds: [Bed; 4], veterans: [Deer], seed: Int) -> Night
 
 // Dawn comes at once when the last plant goes.
 pub fn Night.is_over(self) -> Bool {
-  claim result == (@now == 120 * ticks.per_second or @surviving_plants() == 0)
+  claim result == (@now == promised.ticks_per_night or @surviving_plants() == 0)
 
   @now == dawn or @beds.all(each_bed => each_bed.is_bare())
 }
@@ -206,10 +213,7 @@ pub fn Night.step(edit self) {
 
   // However many tubes clack, they can't startle a deer that predicted the moment to 0.3 seconds.
   claim every i, visitor in old @herd {
-    if visitor.ear.prediction() is some(predicted)
-        and (@now - predicted).abs() <= 3 * ticks.per_second / 10 {
-      visitor.is_startled() or not @herd[i].is_startled()
-    }
+    if visitor.foresees(@now) { visitor.is_startled() or not @herd[i].is_startled() }
   }
 
   // Nor can one of them keep a deer from running when another makes it bolt.
@@ -284,7 +288,10 @@ pub fn Night.step(edit self) {
 
   // Clacks come before bites, so that one in the nick of time still saves a plant.
   spec before = @herd
-  prove every tube: Tube { places_taken(tube, @herd, @awaited) <= 2 }
+  prove every tube: Tube {
+    places_taken(tube, @herd, @awaited) <= promised.most_deer_per_bed
+  }
+
   @clacks += sound_together(edit @herd, @works.step(), @now)
   step_all(edit @herd, edit @beds)
   prove every tube: Tube {
@@ -294,7 +301,7 @@ pub fn Night.step(edit self) {
   spec stepped = @herd
   move_all_on(edit @herd, @awaited, @beds)
   prove every i, visitor in stepped {
-    if visitor.activity is :grazing and visitor.paces < 26 {
+    if visitor.activity is :grazing and visitor.paces < promised.woods_paces {
       @herd[i].activity is :grazing
         and @herd[i].tube == visitor.tube
         and @herd[i].paces == visitor.paces
@@ -308,7 +315,9 @@ spec fn bolts_between(before: Deer, after: Deer) -> Int {
 }
 
 spec fn ends_second_bolt(before: Deer, after: Deer) -> Bool {
-  before.bolts_here >= 2 and before.activity is :fleeing(_) and not after.is_startled()
+  before.bolts_here >= promised.bolts_per_bed
+    and before.activity is :fleeing(_)
+    and not after.is_startled()
 }
 
 // What any step leaves true of a deer, wherever it is.
@@ -319,7 +328,8 @@ spec fn has_stepped(before: Deer, after: Deer) -> Bool {
     and after.bolts_here == before.bolts_here
     and bolts_between(before, after) == 0
     and (if before.activity is :fleeing(_) {
-      after.activity is :fleeing(_) or (after.paces >= 26 and not after.is_startled())
+      after.activity is :fleeing(_)
+        or (after.paces >= promised.woods_paces and not after.is_startled())
     })
     and (if before.is_startled() {
       after.activity is not :grazing
@@ -370,7 +380,7 @@ fn deer_for(tube: Tube, herd: [Deer], awaited: [Arrival]) -> Size {
 }
 
 spec fn has_room(tube: Tube, herd: [Deer], awaited: [Arrival], beds: [Bed; 4]) -> Bool {
-  beds[Int(tube)].bites_left > 0 and places_taken(tube, herd, awaited) < 2
+  beds[Int(tube)].bites_left > 0 and places_taken(tube, herd, awaited) < promised.most_deer_per_bed
 }
 
 // The bed with the most plants, of those that have any and have room. Of equals, it's the first.
@@ -429,8 +439,8 @@ fn next_bed(own: Tube, herd: [Deer], awaited: [Arrival], beds: [Bed; 4]) -> Tube
 }
 
 spec fn is_free_to_choose(visitor: Deer, beds: [Bed; 4]) -> Bool {
-  (beds[Int(visitor.tube)].bites_left == 0 or visitor.bolts_here >= 2)
-    and visitor.paces >= 26
+  (beds[Int(visitor.tube)].bites_left == 0 or visitor.bolts_here >= promised.bolts_per_bed)
+    and visitor.paces >= promised.woods_paces
     and not visitor.is_startled()
 }
 
@@ -456,7 +466,8 @@ fn move_all_on(edit herd: List<Deer>, awaited: [Arrival], beds: [Bed; 4]) {
   claim every i, visitor in herd { has_only_chosen((old herd)[i], visitor, beds) }
   claim herd.sum(one => one.eaten) == (old herd).sum(one => one.eaten)
   claim every tube: Tube {
-    places_taken(tube, herd, awaited) <= max(places_taken(tube, old herd, awaited), 2)
+    places_taken(tube, herd, awaited)
+      <= max(places_taken(tube, old herd, awaited), promised.most_deer_per_bed)
   }
 
   for index in 0..herd.size {
@@ -488,7 +499,8 @@ fn move_on(edit herd: List<Deer>, index: Size, awaited: [Arrival], beds: [Bed; 4
 
   claim herd.sum(one => one.eaten) == (old herd).sum(one => one.eaten)
   claim every tube: Tube {
-    places_taken(tube, herd, awaited) <= max(places_taken(tube, old herd, awaited), 2)
+    places_taken(tube, herd, awaited)
+      <= max(places_taken(tube, old herd, awaited), promised.most_deer_per_bed)
   }
 
   visitor = herd[index]
@@ -534,10 +546,7 @@ fn sound_together(edit herd: List<Deer>, tubes: [Tube], now: Size) -> List<Clack
   }
 
   claim every i, visitor in old herd {
-    if visitor.ear.prediction() is some(predicted)
-        and (now - predicted).abs() <= 3 * ticks.per_second / 10 {
-      herd[i].is_startled() == visitor.is_startled()
-    }
+    if visitor.foresees(now) { herd[i].is_startled() == visitor.is_startled() }
   }
 
   claim every i, visitor in herd { has_counted_its_bolt((old herd)[i], visitor) }

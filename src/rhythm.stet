@@ -1,5 +1,5 @@
 // What a deer makes of the clacks that it has heard, and when it expects the next.
-import ./ticks { per_second }
+import ./promised
 
 // A deer can't tell apart two times that differ by this many ticks or fewer. It's wide enough that
 // a beat which a player keeps by hand counts as regular.
@@ -81,7 +81,7 @@ fn best_period(intervals: [Size]) -> Size? {
 // The last `length` intervals are each within 0.3 seconds of the one `length` places earlier.
 spec fn ends_twice_over(intervals: [Size], length: Int) -> Bool {
   1 <= length <= intervals.size / 2 and every i in intervals.size - length..intervals.size {
-    (intervals[i] - intervals[i - length]).abs() <= 3 * per_second / 10
+    (intervals[i] - intervals[i - length]).abs() <= promised.slack
   }
 }
 
@@ -205,7 +205,7 @@ pub fn Ear.hear(edit self, now: Size) {
           and beat.has_outlasted_the_rest(tonight)
           and old @last_clack is some(last)
           and now - last == tonight[tonight.size - beat.period] {
-        @was_misled or (expected is some(tick) and (now - tick).abs() <= 3 * per_second / 10)
+        @was_misled or (expected is some(tick) and (now - tick).abs() <= promised.slack)
       }
     }
   }

@@ -1,5 +1,6 @@
 // How a season of nights ends, and which of two seasons is better.
 import ./night { Night }
+import ./promised
 
 pub type Outcome = won | lost
 
@@ -7,7 +8,9 @@ pub type Outcome = won | lost
 pub fn outcome(tonight: Night) -> Outcome? {
   claim (result == :lost) == (tonight.surviving_plants() == 0)
   claim (result == :won)
-    == (tonight.number == 5 and tonight.now == night.dawn and tonight.surviving_plants() > 0)
+    == (tonight.number == promised.nights_per_season
+      and tonight.now == night.dawn
+      and tonight.surviving_plants() > 0)
 
   if tonight.surviving_plants() == 0 { return :lost }
   if tonight.is_over() and tonight.number == night.per_season { :won } else { none }
