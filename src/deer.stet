@@ -80,6 +80,18 @@ pub fn Deer.is_scared_off(self) -> Bool { @bolts_here >= bolts_per_bed }
 // It's fleeing, and its next step isn't the last of that run.
 pub spec fn Deer.will_keep_fleeing(self) -> Bool { @activity is :fleeing(paces) and paces > 1 }
 
+// This is 1 if the deer started running between these two moments, and otherwise 0.
+pub spec fn bolts_between(before: Deer, after: Deer) -> Int {
+  if before.activity is not :fleeing(_) and after.activity is :fleeing(_) { 1 } else { 0 }
+}
+
+// Between these two moments, it came to the end of its second bolt from one bed.
+pub spec fn ends_second_bolt(before: Deer, after: Deer) -> Bool {
+  before.bolts_here >= promised.bolts_per_bed
+    and before.activity is :fleeing(_)
+    and not after.is_startled()
+}
+
 // The square of the distance on the screen from its nose to a tube's stone, where a row is as far
 // as two columns.
 spec fn Deer.squared_distance_to(self, tube: Tube) -> Int {

@@ -3,7 +3,8 @@ import extra/tui { Frame }
 import ./deer { Deer }
 import ./draw_garden { shown_paces }
 import ./ink { put_centered }
-import ./night { Clack, Impression, Night }
+import ./night { Night }
+import ./sounding { Clack, Impression }
 import ./sprites { columns_to_crown, deer_columns, deer_rows }
 
 // How a clack looks as it rings out, with each picture lasting `ticks_per_ring`.

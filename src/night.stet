@@ -1,11 +1,10 @@
 // One night in the garden, from dusk to dawn, and what it leaves for the next.
 import random
 import ./bed { Bed }
-import ./deer { Deer, Kind, Reaction }
-import ./fright
+import ./deer { Deer, Kind, bolts_between, ends_second_bolt }
 import ./layout { Gate, Tube }
 import ./promised
-import ./rhythm
+import ./sounding { Clack, Impression, sound_together, ticks_heard_by }
 import ./ticks
 import ./waterworks { Waterworks }
 
@@ -34,14 +33,6 @@ const most_deer_per_bed = 2
 type Arrival { tick: Size, kind: Kind, tube: Tube, earlier_intervals: List<Size> }
 
 fn Arrival.visitor(self) -> Deer { Deer.new(@kind, @tube, @earlier_intervals) }
-
-// What one deer made of a clack.
-pub data Impression { missed_by: Size, reaction: Reaction }
-
-pub fn Impression.was_foreseen(self) -> Bool { @missed_by <= rhythm.slack }
-
-// `impressions` is in the herd's order, and leaves out the deer that hadn't come yet.
-pub data Clack { tick: Size, tube: Tube, impressions: List<Impression> }
 
 pub type Night {
   pub readonly number: Number,
@@ -74,11 +65,6 @@ pub type Night {
 // What `deer_for` should give. The claims have their own version, so that a slip there breaks them.
 spec fn places_taken(tube: Tube, herd: [Deer], awaited: [Arrival]) -> Int {
   herd.count(visitor => visitor.tube == tube) + awaited.count(arrival => arrival.tube == tube)
-}
-
-// The times of the clacks that sounded once the deer at this place in the herd had come.
-spec fn ticks_heard_by(index: Int, clacks: [Clack]) -> [Size] {
-  clacks.filter(clack => index < clack.impressions.size).map(clack => clack.tick)
 }
 
 // The first night of a season.
@@ -309,17 +295,6 @@ pub fn Night.step(edit self) {
   }
 }
 
-// This is 1 if the deer started running between these two moments, and otherwise 0.
-spec fn bolts_between(before: Deer, after: Deer) -> Int {
-  if before.activity is not :fleeing(_) and after.activity is :fleeing(_) { 1 } else { 0 }
-}
-
-spec fn ends_second_bolt(before: Deer, after: Deer) -> Bool {
-  before.bolts_here >= promised.bolts_per_bed
-    and before.activity is :fleeing(_)
-    and not after.is_startled()
-}
-
 // What any step leaves true of a deer, wherever it is.
 spec fn has_stepped(before: Deer, after: Deer) -> Bool {
   after.tube == before.tube
@@ -512,88 +487,4 @@ fn move_on(edit herd: List<Deer>, index: Size, awaited: [Arrival], beds: [Bed; 4
     choice = next_bed(visitor.tube, herd, awaited, beds)
     herd[index].go_to(choice)
   }
-}
-
-// However many clacks a deer hears at once, they can only start one run, and can't end any.
-spec fn has_counted_its_bolt(before: Deer, after: Deer) -> Bool {
-  after.bolts_tonight == before.bolts_tonight + bolts_between(before, after)
-    and after.bolts_here == before.bolts_here + bolts_between(before, after)
-    and (if before.activity is :fleeing(_) { after.activity is :fleeing(_) })
-    and (if bolts_between(before, after) == 1 or before.will_keep_fleeing() {
-      after.will_keep_fleeing()
-    })
-}
-
-// None of these clacks comes before another, so the deer react to them all before they learn from
-// any.
-fn sound_together(edit herd: List<Deer>, tubes: [Tube], now: Size) -> List<Clack> {
-  claim result.map(clack => clack.tube) == tubes
-  claim herd.size == old herd.size
-  claim every clack in result { clack.tick == now and clack.impressions.size == herd.size }
-  claim every i, visitor in herd {
-    visitor.ear.heard == (old herd)[i].ear.heard + result.map(clack => clack.tick)
-      and visitor.tube == (old herd)[i].tube
-      and visitor.paces == (old herd)[i].paces
-      and visitor.eaten == (old herd)[i].eaten
-  }
-
-  claim every clack in result {
-    every i, impression in clack.impressions {
-      impression.reaction == deer.reaction_to((old herd)[i].fright_from(clack.tube, now))
-        and (impression.reaction is :ignores or herd[i].is_startled())
-        and (impression.reaction is not :bolts or herd[i].will_keep_fleeing())
-    }
-  }
-
-  claim every i, visitor in old herd {
-    if visitor.foresees(now) { herd[i].is_startled() == visitor.is_startled() }
-  }
-
-  claim every i, visitor in herd { has_counted_its_bolt((old herd)[i], visitor) }
-  claim if tubes.is_empty() {
-    every i, visitor in herd { identical(visitor.ear, (old herd)[i].ear) }
-  }
-
-  var clacks = List<Clack>()
-  for tube in tubes { clacks.push(sound(edit herd, tube, now)) }
-
-  for edit visitor in herd { visitor.learn(clacks.map(clack => clack.tick)) }
-  clacks
-}
-
-fn sound(edit herd: List<Deer>, tube: Tube, now: Size) -> Clack {
-  claim result.tick == now and result.tube == tube
-  claim herd.size == old herd.size and result.impressions.size == herd.size
-  claim every i, visitor in herd {
-    identical(visitor.ear, (old herd)[i].ear)
-      and visitor.tube == (old herd)[i].tube
-      and visitor.paces == (old herd)[i].paces
-      and visitor.eaten == (old herd)[i].eaten
-  }
-
-  // Each deer reacts from where it stands, to this tube, by what it had predicted.
-  claim every i, impression in result.impressions {
-    impression.reaction == deer.reaction_to((old herd)[i].fright_from(tube, now))
-  }
-
-  claim every i, visitor in herd {
-    visitor.is_startled()
-      == (result.impressions[i].reaction is not :ignores or (old herd)[i].is_startled())
-  }
-
-  claim every i, visitor in herd {
-    if result.impressions[i].reaction is :bolts or (old herd)[i].will_keep_fleeing() {
-      visitor.will_keep_fleeing()
-    }
-  }
-
-  claim every i, visitor in herd { has_counted_its_bolt((old herd)[i], visitor) }
-
-  var impressions = List<Impression>()
-  for edit visitor in herd {
-    missed_by = fright.miss(visitor.ear.prediction(), now)
-    impressions.push(Impression { missed_by, reaction: visitor.react(tube, now) })
-  }
-
-  Clack { tick: now, tube, impressions }
 }

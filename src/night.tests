@@ -1,3 +1,4 @@
+import ./deer { Reaction }
 import ./helpers { played_until }
 import ./layout { Side }
 
