@@ -1,6 +1,8 @@
 // One night in the garden, from dusk to dawn, and what it leaves for the next.
 import random
+import ./arrival { Arrival }
 import ./bed { Bed }
+import ./bed_choice { places_taken }
 import ./deer { Deer, Kind, bolts_between, ends_second_bolt }
 import ./layout { Gate, Tube }
 import ./promised
@@ -27,12 +29,6 @@ fn bites_per_plant(number: Number) -> Size { seconds_per_plant(number) * ticks.p
 
 // Each deer comes at some moment in its own spell of this length.
 const arrival_spell = 8 * ticks.per_second
-
-const most_deer_per_bed = 2
-
-type Arrival { tick: Size, kind: Kind, tube: Tube, earlier_intervals: List<Size> }
-
-fn Arrival.visitor(self) -> Deer { Deer.new(@kind, @tube, @earlier_intervals) }
 
 pub type Night {
   pub readonly number: Number,
@@ -61,11 +57,6 @@ pub type Night {
   // Each deer has heard every clack since it came, and no others.
   claim every clack in @clacks { clack.impressions.size <= @herd.size }
   claim every i, visitor in @herd { visitor.ear.heard == ticks_heard_by(i, @clacks) }
-
-// What `deer_for` should give. The claims have their own version, so that a slip there breaks them.
-spec fn places_taken(tube: Tube, herd: [Deer], awaited: [Arrival]) -> Int {
-  herd.count(visitor => visitor.tube == tube) + awaited.count(arrival => arrival.tube == tube)
-}
 
 // The first night of a season.
 pub fn Night.new(seed: Int) -> Night {
@@ -269,7 +260,7 @@ pub fn Night.step(edit self) {
   @now += 1
   if @awaited.first()?.tick == @now {
     @herd.push(@awaited.remove(0).visitor())
-    move_on(edit @herd, @herd.size - 1, @awaited, @beds)
+    bed_choice.choose_for_one(edit @herd, @herd.size - 1, @awaited, @beds)
   }
 
   // Clacks come before bites, so that one in the nick of time still saves a plant.
@@ -285,7 +276,7 @@ pub fn Night.step(edit self) {
   }
 
   spec stepped = @herd
-  move_all_on(edit @herd, @awaited, @beds)
+  bed_choice.choose_for_herd(edit @herd, @awaited, @beds)
   prove every i, visitor in stepped {
     if visitor.activity is :grazing and visitor.paces < promised.woods_paces {
       @herd[i].activity is :grazing
@@ -346,145 +337,5 @@ fn step_all(edit herd: List<Deer>, edit beds: [Bed; 4]) {
     }
 
     visitor.step(edit beds[Int(visitor.tube)])
-  }
-}
-
-// A deer that has yet to come counts for the bed that it was drawn for.
-fn deer_for(tube: Tube, herd: [Deer], awaited: [Arrival]) -> Size {
-  herd.count(visitor => visitor.tube == tube) + awaited.count(arrival => arrival.tube == tube)
-}
-
-spec fn has_room(tube: Tube, herd: [Deer], awaited: [Arrival], beds: [Bed; 4]) -> Bool {
-  beds[Int(tube)].bites_left > 0 and places_taken(tube, herd, awaited) < promised.most_deer_per_bed
-}
-
-// The bed with the most plants, of those that have any and have room. Of equals, it's the first.
-fn best_bed(herd: [Deer], awaited: [Arrival], beds: [Bed; 4]) -> Tube? {
-  claim if result is some(chosen) { has_room(chosen, herd, awaited, beds) }
-  claim every other: Tube {
-    if has_room(other, herd, awaited, beds) {
-      result is some(chosen) and {
-        lead = beds[Int(chosen)].standing() - beds[Int(other)].standing()
-        lead > 0 or (lead == 0 and Int(chosen) <= Int(other))
-      }
-    }
-  }
-
-  var best: Tube? = none, most_plants = 0
-  for tube in Tube.all {
-    plants = beds[Int(tube)].standing()
-    if plants > most_plants and deer_for(tube, herd, awaited) < most_deer_per_bed {
-      (best, most_plants) = (tube, plants)
-    }
-  }
-
-  best
-}
-
-// How many quarter turns clockwise it is from one bed to another.
-spec fn turns_between(from: Tube, to: Tube) -> Int { (corner(to) - corner(from) + 4) % 4 }
-
-spec fn corner(tube: Tube) -> Int {
-  match tube {
-    :upper_left => 0
-    :upper_right => 1
-    :lower_right => 2
-    :lower_left => 3
-  }
-}
-
-// The next bed clockwise that has plants and room, or the same one if no other has.
-fn next_bed(own: Tube, herd: [Deer], awaited: [Arrival], beds: [Bed; 4]) -> Tube {
-  claim result == own or has_room(result, herd, awaited, beds)
-  claim every other: Tube {
-    if other != own and has_room(other, herd, awaited, beds) {
-      0 < turns_between(own, result) <= turns_between(own, other)
-    }
-  }
-
-  var tube = own
-  for _ in 1..Tube.all.size {
-    tube = layout.clockwise_from(tube)
-    if not beds[Int(tube)].is_bare() and deer_for(tube, herd, awaited) < most_deer_per_bed {
-      return tube
-    }
-  }
-
-  own
-}
-
-spec fn is_free_to_choose(visitor: Deer, beds: [Bed; 4]) -> Bool {
-  (beds[Int(visitor.tube)].bites_left == 0 or visitor.bolts_here >= promised.bolts_per_bed)
-    and visitor.paces >= promised.woods_paces
-    and not visitor.is_startled()
-}
-
-// It's the same deer, except that if it was free to choose, its count has started again, and it may
-// have a new bed or have lain down.
-spec fn has_only_chosen(before: Deer, after: Deer, beds: [Bed; 4]) -> Bool {
-  after.paces == before.paces
-    and after.eaten == before.eaten
-    and after.bolts_tonight == before.bolts_tonight
-    and identical(after.ear, before.ear)
-    and if is_free_to_choose(before, beds) {
-      after.activity is :walking(_) | :resting and after.bolts_here == 0
-    } else {
-      after.tube == before.tube
-        and after.activity == before.activity
-        and after.bolts_here == before.bolts_here
-    }
-}
-
-// The deer choose in the order that they came, so two can't take the same place.
-fn move_all_on(edit herd: List<Deer>, awaited: [Arrival], beds: [Bed; 4]) {
-  claim herd.size == old herd.size
-  claim every i, visitor in herd { has_only_chosen((old herd)[i], visitor, beds) }
-  claim herd.sum(one => one.eaten) == (old herd).sum(one => one.eaten)
-  claim every tube: Tube {
-    places_taken(tube, herd, awaited)
-      <= max(places_taken(tube, old herd, awaited), promised.most_deer_per_bed)
-  }
-
-  for index in 0..herd.size {
-    invariant every i in index..herd.size { identical(herd[i], (old herd)[i]) }
-
-    move_on(edit herd, index, awaited, beds)
-  }
-}
-
-// The deer at this place in the herd tries another bed, if its own is bare or it's been scared off.
-// It only does so when it's calm and in the woods, as it is at the end of any run.
-fn move_on(edit herd: List<Deer>, index: Size, awaited: [Arrival], beds: [Bed; 4]) {
-  require index < herd.size
-
-  claim herd.size == old herd.size
-  claim every i, other in herd { i == index or identical(other, (old herd)[i]) }
-  claim has_only_chosen((old herd)[index], herd[index], beds)
-  claim if is_free_to_choose((old herd)[index], beds) {
-    own = (old herd)[index].tube
-    if beds[Int(own)].bites_left > 0 {
-      herd[index].tube == next_bed(own, old herd, awaited, beds)
-        and herd[index].activity is :walking(_)
-    } else if best_bed(old herd, awaited, beds) is some(chosen) {
-      herd[index].tube == chosen and herd[index].activity is :walking(_)
-    } else {
-      herd[index].activity is :resting
-    }
-  }
-
-  claim herd.sum(one => one.eaten) == (old herd).sum(one => one.eaten)
-  claim every tube: Tube {
-    places_taken(tube, herd, awaited)
-      <= max(places_taken(tube, old herd, awaited), promised.most_deer_per_bed)
-  }
-
-  visitor = herd[index]
-  if visitor.is_startled() or not visitor.is_in_the_woods() { return }
-  if beds[Int(visitor.tube)].is_bare() {
-    choice = best_bed(herd, awaited, beds)
-    herd[index].go_to(choice)
-  } else if visitor.is_scared_off() {
-    choice = next_bed(visitor.tube, herd, awaited, beds)
-    herd[index].go_to(choice)
   }
 }
