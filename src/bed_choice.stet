@@ -1,7 +1,7 @@
 // Which bed a deer takes when its own is bare, or when it's been scared off twice.
 import ./arrival { Arrival }
 import ./bed { Bed }
-import ./deer { Deer }
+import ./deer { Deer, bolts_between, ends_second_bolt }
 import ./layout { Tube }
 import ./promised
 
@@ -80,6 +80,23 @@ spec fn has_only_chosen(before: Deer, after: Deer, beds: [Bed; 4]) -> Bool {
       after.tube == before.tube
         and after.activity == before.activity
         and after.bolts_here == before.bolts_here
+    }
+}
+
+// Over a whole tick, a deer only leaves its bed out of sight, and only if that's bare or its second
+// bolt from there has just ended.
+pub spec fn may_leave(before: Deer, after: Deer, its_bed: Bed) -> Bool {
+  after.is_in_the_woods() and (its_bed.is_bare() or ends_second_bolt(before, after))
+}
+
+// Over a whole tick, each bolt counts once for dawn, and once against the deer's bed if that has
+// plants. The count against its bed starts again at another bed, and as a second bolt ends.
+pub spec fn has_kept_count(before: Deer, after: Deer, its_bed: Bed) -> Bool {
+  after.bolts_tonight == before.bolts_tonight + bolts_between(before, after)
+    and if after.tube != before.tube or ends_second_bolt(before, after) {
+      after.bolts_here == 0
+    } else {
+      its_bed.is_bare() or after.bolts_here == before.bolts_here + bolts_between(before, after)
     }
 }
 

@@ -1,6 +1,7 @@
 // How the herd walks and eats in one tick, and what that does to the beds.
 import ./bed { Bed }
 import ./deer { Deer, bolts_between }
+import ./layout { Tube }
 import ./promised
 
 // The deer step in the order that they came, so of two at a plant, only one can take its last bite.
@@ -12,26 +13,17 @@ pub fn walk_and_graze(edit herd: List<Deer>, edit beds: [Bed; 4]) {
   claim every visitor in herd { visitor.paces >= beds[Int(visitor.tube)].edge() }
   claim beds.sum(each_bed => each_bed.standing()) + herd.sum(one => one.eaten)
     == (old beds).sum(each_bed => each_bed.standing()) + (old herd).sum(one => one.eaten)
-  claim every i in 0..4 {
-    beds[i].bites_left <= (old beds)[i].bites_left
-      and beds[i].bites_per_plant == (old beds)[i].bites_per_plant
-  }
+  claim every i in 0..4 { has_not_grown((old beds)[i], beds[i]) }
 
   claim every i in 0..4 {
-    beds[i] == (old beds)[i] or any visitor in herd {
-      Int(visitor.tube) == i
-        and visitor.activity is :grazing
-        and visitor.paces == (old beds)[i].edge()
-    }
+    beds[i] == (old beds)[i]
+      or any visitor in herd { is_at_the_edge(visitor, Tube.all[i], (old beds)[i]) }
   }
 
   for done, edit visitor in herd {
     invariant every i in 0..4 {
-      beds[i] == (old beds)[i] or any n in 0..done {
-        Int(herd[n].tube) == i
-          and herd[n].activity is :grazing
-          and herd[n].paces == (old beds)[i].edge()
-      }
+      beds[i] == (old beds)[i]
+        or any n in 0..done { is_at_the_edge(herd[n], Tube.all[i], (old beds)[i]) }
     }
 
     visitor.step(edit beds[Int(visitor.tube)])
@@ -55,4 +47,13 @@ spec fn has_stepped(before: Deer, after: Deer) -> Bool {
       not after.is_startled()
     })
     and if before.will_keep_fleeing() { after.activity is :fleeing(_) }
+}
+
+pub spec fn has_not_grown(before: Bed, after: Bed) -> Bool {
+  after.bites_left <= before.bites_left and after.bites_per_plant == before.bites_per_plant
+}
+
+// It's grazing at the outermost plant of this bed, which is the one by this tube.
+pub spec fn is_at_the_edge(visitor: Deer, tube: Tube, its_bed: Bed) -> Bool {
+  visitor.tube == tube and visitor.activity is :grazing and visitor.paces == its_bed.edge()
 }

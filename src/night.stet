@@ -3,7 +3,7 @@ import random
 import ./arrival { Arrival }
 import ./bed { Bed }
 import ./bed_choice { places_taken }
-import ./deer { Deer, Kind, bolts_between, ends_second_bolt }
+import ./deer { Deer, Kind }
 import ./grazing
 import ./layout { Gate, Tube }
 import ./promised
@@ -106,8 +106,10 @@ fn at_dusk(number: Number, beds: [Bed; 4], veterans: [Deer], seed: Int) -> Night
     earlier_intervals: veterans.first_where(one => one.kind == kinds[i])?.ear.intervals else [],
   })
 
+  // A shuffle has each tube once, which is why each bed starts with one deer.
   prove awaited.map(arrival => arrival.tube) == tubes
   prove every tube: Tube { tubes.count(drawn => drawn == tube) == 1 }
+
   plants_at_dusk = beds.sum(each_bed => each_bed.standing())
   Night { number, plants_at_dusk, works: Waterworks.new(), beds, awaited }
 }
@@ -162,14 +164,20 @@ pub fn Night.strongest_impression(self, index: Size, start: Int, span: Size) -> 
   strongest
 }
 
-// Moves on by one tick.
+// Moves on by one tick, in four stages: a deer may come, tubes clack, the herd walks and grazes,
+// and deer in the woods choose beds. The claims go in that order, after those on the clock.
 pub fn Night.step(edit self) {
+  // The clock: time moves on until dawn, and only the player moves a gate.
   claim if old @is_over() { identical(self, old self) } else { @now == old @now + 1 }
-
-  // Only the player moves a gate.
+  claim @number == old @number and @plants_at_dusk == old @plants_at_dusk
   claim @works.gates == old @works.gates
 
-  // The log keeps the earlier clacks, and gains one for each tube whose swing ends in this tick.
+  // Coming: a deer brings no bolts with it.
+  claim every visitor in @herd[old @herd.size..] {
+    visitor.bolts_here <= if visitor.activity is :fleeing(_) { 1 } else { 0 }
+  }
+
+  // Clacks: the log keeps the earlier ones, and gains one for each tube whose swing ends now.
   claim (old @clacks).is_prefix_of(@clacks)
   claim every tube: Tube {
     old @is_over()
@@ -178,83 +186,40 @@ pub fn Night.step(edit self) {
   }
 
   claim every clack in @clacks[old @clacks.size..] {
-    clack.tick == @now and clack.impressions.size == @herd.size
+    clack.tick == @now
+      and clack.impressions.size == @herd.size
+      and clack.was_judged_by(old @herd)
+      and clack.is_heeded_by(@herd)
   }
 
-  // Each deer takes every clack where it stood, and with the prediction that it had before this
-  // tick. So it makes no difference which of two tubes is heard first.
-  claim every clack in @clacks[old @clacks.size..] {
-    every i, visitor in old @herd {
-      clack.impressions[i].reaction == deer.reaction_to(visitor.fright_from(clack.tube, @now))
-    }
-  }
-
-  // However many tubes clack, they can't startle a deer that predicted the moment to 0.3 seconds.
+  // Clacks: however many there are, they can't startle a deer that foresaw the moment. Nothing else
+  // changes what a deer remembers or expects, wherever it goes.
   claim every i, visitor in old @herd {
     if visitor.foresees(@now) { visitor.is_startled() or not @herd[i].is_startled() }
   }
 
-  // Nor can one of them keep a deer from running when another makes it bolt.
-  claim every clack in @clacks[old @clacks.size..] {
-    every i, impression in clack.impressions {
-      impression.reaction is not :bolts or @herd[i].activity is :fleeing(_)
-    }
-  }
-
-  // A deer that a clack startles doesn't get the bite that it was about to take.
-  claim every clack in @clacks[old @clacks.size..] {
-    every i, impression in clack.impressions {
-      impression.reaction is :ignores or @herd[i].activity is not :grazing
-    }
-  }
-
-  // A deer only changes beds out of sight, and only if its own is bare or its second bolt from
-  // there has just ended.
-  claim every i, visitor in old @herd {
-    @herd[i].tube == visitor.tube
-      or (@herd[i].is_in_the_woods()
-        and (@bed_by(visitor.tube).is_bare() or ends_second_bolt(visitor, @herd[i])))
-  }
-
-  // Each bolt counts once for dawn, and once against the deer's bed if that has plants. The count
-  // against its bed starts again at another bed, and as a second bolt ends.
-  claim every i, visitor in old @herd {
-    @herd[i].bolts_tonight == visitor.bolts_tonight + bolts_between(visitor, @herd[i])
-  }
-
-  claim every i, visitor in old @herd {
-    if @herd[i].tube != visitor.tube or ends_second_bolt(visitor, @herd[i]) {
-      @herd[i].bolts_here == 0
-    } else if not @bed_by(visitor.tube).is_bare() {
-      @herd[i].bolts_here == visitor.bolts_here + bolts_between(visitor, @herd[i])
-    }
-  }
-
-  // A deer that has just come brings no bolts with it.
-  claim every visitor in @herd[old @herd.size..] {
-    visitor.bolts_here <= if visitor.activity is :fleeing(_) { 1 } else { 0 }
-  }
-
-  // Wherever a deer goes, only a clack changes what it remembers or expects.
   claim every i, visitor in old @herd {
     @clacks.size > old @clacks.size or identical(@herd[i].ear, visitor.ear)
   }
 
-  claim @number == old @number and @plants_at_dusk == old @plants_at_dusk
-
-  // Nothing grows back, and a bed only loses a bite to a deer that's grazing at its outermost
-  // plant.
+  // Grazing: nothing grows back, and a bed only loses a bite to a deer at its outermost plant.
   claim every tube: Tube {
-    @bed_by(tube).bites_left <= (old self).bed_by(tube).bites_left
-      and @bed_by(tube).bites_per_plant == (old self).bed_by(tube).bites_per_plant
+    grazing.has_not_grown((old self).bed_by(tube), @bed_by(tube))
   }
 
   claim every tube: Tube {
     @bed_by(tube) == (old self).bed_by(tube) or any visitor in @herd {
-      visitor.tube == tube
-        and visitor.activity is :grazing
-        and visitor.paces == (old self).bed_by(tube).edge()
+      grazing.is_at_the_edge(visitor, tube, (old self).bed_by(tube))
     }
+  }
+
+  // Choosing beds: a deer only moves when it may, and keeps a true count of its bolts.
+  claim every i, visitor in old @herd {
+    @herd[i].tube == visitor.tube or bed_choice.may_leave(visitor, @herd[i], @bed_by(visitor.tube))
+  }
+
+  claim every i, visitor in old @herd {
+    bed_choice.has_kept_count(visitor, @herd[i], @bed_by(visitor.tube))
   }
 
   if @is_over() { return }
@@ -264,20 +229,25 @@ pub fn Night.step(edit self) {
     bed_choice.choose_for_one(edit @herd, @herd.size - 1, @awaited, @beds)
   }
 
-  // Clacks come before bites, so that one in the nick of time still saves a plant.
+  // The proof follows the limit of two deer to a bed through each stage. The newcomer kept to it.
   spec before = @herd
   prove every tube: Tube {
     places_taken(tube, @herd, @awaited) <= promised.most_deer_per_bed
   }
 
+  // Clacks come before bites, so that one in the nick of time still saves a plant.
   @clacks += sound_together(edit @herd, @works.step(), @now)
   grazing.walk_and_graze(edit @herd, edit @beds)
+
+  // Neither of those stages takes a deer to another bed, so the limit still holds.
   prove every tube: Tube {
     places_taken(tube, @herd, @awaited) == places_taken(tube, before, @awaited)
   }
 
   spec stepped = @herd
   bed_choice.choose_for_herd(edit @herd, @awaited, @beds)
+
+  // A deer that took a bite is short of the woods, so it chose nothing, and is still at its plant.
   prove every i, visitor in stepped {
     if visitor.activity is :grazing and visitor.paces < promised.woods_paces {
       @herd[i].activity is :grazing

@@ -12,6 +12,23 @@ pub fn Impression.was_foreseen(self) -> Bool { @missed_by <= rhythm.slack }
 // `impressions` is in the herd's order, and leaves out the deer that hadn't come yet.
 pub data Clack { tick: Size, tube: Tube, impressions: List<Impression> }
 
+// Each of these deer took it where it stood, and with the prediction that it had. Given the herd as
+// it was before the tick, this says that it makes no difference which of two tubes is heard first.
+pub spec fn Clack.was_judged_by(self, herd: [Deer]) -> Bool {
+  every i, visitor in herd {
+    @impressions[i].reaction == deer.reaction_to(visitor.fright_from(@tube, @tick))
+  }
+}
+
+// A deer that it made bolt is running, whatever other tubes clacked, and one that it startled
+// hasn't had the bite that it was about to take.
+pub spec fn Clack.is_heeded_by(self, herd: [Deer]) -> Bool {
+  every i, impression in @impressions {
+    (impression.reaction is not :bolts or herd[i].activity is :fleeing(_))
+      and (impression.reaction is :ignores or herd[i].activity is not :grazing)
+  }
+}
+
 // The times of the clacks that sounded once the deer at this place in the herd had come.
 pub spec fn ticks_heard_by(index: Int, clacks: [Clack]) -> [Size] {
   clacks.filter(clack => index < clack.impressions.size).map(clack => clack.tick)
