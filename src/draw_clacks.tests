@@ -1,6 +1,7 @@
 import random
-import ./helpers { played_until, remark_place }
+import ./helpers { remark_place }
 import ./layout { Gate }
+import ./testing/players { play, play_tick }
 
 fn drawn(tonight: Night) -> Text {
   var frame = Frame.new((79, 24))
@@ -14,7 +15,7 @@ test "a deer that bolts shows it, though it ignores a far clack at that moment o
     (178, [(30, Gate.middle), (100, Gate.right), (150, Gate.middle)], 0),
   )
 
-  tonight = played_until(end, seed: 1, flips)
+  tonight = play(Night.new(1), :scripted(flips), until: end)
   expect tonight.clacks.last_items(2).map(clack => clack.impressions[index].reaction)
     == [:bolts, :ignores]
   expect drawn(tonight).contains("!!!")
@@ -25,8 +26,7 @@ test "each deer shows its strongest reaction of the last 1.2 seconds, and nothin
 ) {
   var tonight = Night.new(seed), rng = random.new(seed)
   while tonight.now < 900 {
-    if rng.below(20) == 0 { tonight.flip(Gate.all[rng.below(3)]) }
-    tonight.step()
+    play_tick(edit tonight, :at_random(20), edit rng)
     if tonight.now % 3 != 0 { continue }
     text = drawn(tonight)
     lines = text.lines()

@@ -1,8 +1,7 @@
 import random
 import ./deer { Kind }
-import ./helpers { played_until }
-import ./layout { Gate }
 import ./rhythm
+import ./testing/players { Player, play, play_tick }
 
 test "each kind of guess is put into words" {
   expect in_words(none) == "I never heard two clacks."
@@ -27,17 +26,6 @@ test "a strip has room for any interval, even for clacks that came all at once" 
   expect as_strip(:repeating([each(0, 2400)])) == "●{"─".repeat(61)}"
 }
 
-// The gates are flipped at uneven times until dawn, so that there's no pattern to hear.
-fn restless_night(seed: Int) -> Night {
-  var tonight = Night.new(seed), rng = random.new(seed)
-  while not tonight.is_over() {
-    if rng.below(20) == 0 { tonight.flip(Gate.all[rng.below(3)]) }
-    tonight.step()
-  }
-
-  tonight
-}
-
 // The text beside each deer's portrait: its guess in words, its strip and its record.
 fn reports(tonight: Night) -> List<List<Text>> {
   var frame = Frame.new((79, 24))
@@ -49,8 +37,9 @@ fn reports(tonight: Night) -> List<List<Text>> {
 }
 
 test "each deer reports its own guess, in words and as a strip" {
-  // The night ends with these intervals, of which the deer average the last 1, 8, 2 and 4.
-  tonight = restless_night(1)
+  // Random flips leave no pattern to hear. The night ends with these intervals, of which the deer
+  // average the last 1, 8, 2 and 4.
+  tonight = play(Night.new(1), :at_random(20), seed: 1)
   expect tonight.herd[0].ear.intervals.last_items(8) == [80, 14, 45, 70, 2, 128, 43, 63]
   guesses = [("Fawn", "3.2", 63), ("Stag", "2.8", 55), ("Buck", "2.7", 53), ("Doe", "3.0", 59)]
   for i, report in reports(tonight) {
@@ -62,7 +51,8 @@ test "each deer reports its own guess, in words and as a strip" {
 
 test "each deer reports what it ate, and what it made of the clacks since it came" {
   // On the last two of these nights, a deer predicts a moment in which two tubes clack.
-  tonight = restless_night(each(0, 1, 2, 3, 4, 5, 6, 7, 8, 9, 316, 878))
+  seed = each(0, 1, 2, 3, 4, 5, 6, 7, 8, 9, 316, 878)
+  tonight = play(Night.new(seed), :at_random(20), seed)
   for i, report in reports(tonight) {
     visitor = tonight.herd[i]
     var ear = rhythm.Ear.new(visitor.kind.averaging_span), heard = 0, foreseen = 0
@@ -85,18 +75,17 @@ test "each deer reports what it ate, and what it made of the clacks since it cam
 
 test "a deer that two quick clacks send on one run is said to have bolted once" {
   // An upper tube's spill tips the one beneath, and the fawn is running by the second clack.
-  flips = [(240, Gate.right), (330, Gate.middle), (430, Gate.right)]
-  expect played_until(496, seed: 1, flips).herd[0].activity is :fleeing(_)
-  expect record(played_until(492, seed: 1, flips), 0).contains("bolted 0 times")
-  expect record(played_until(497, seed: 1, flips), 0).contains("bolted 1 time,")
+  player = Player.scripted([(240, :right), (330, :middle), (430, :right)])
+  expect play(Night.new(1), player, until: 496).herd[0].activity is :fleeing(_)
+  expect record(play(Night.new(1), player, until: 492), 0).contains("bolted 0 times")
+  expect record(play(Night.new(1), player, until: 497), 0).contains("bolted 1 time,")
 }
 
 test "each deer is said to have bolted as many times as it was seen to start running" (seed: Int) {
   var tonight = Night.new(seed), rng = random.new(seed)
   var bolts = [0; 4], was_fleeing = [false; 4]
   while not tonight.is_over() {
-    if rng.below(20) == 0 { tonight.flip(Gate.all[rng.below(3)]) }
-    tonight.step()
+    play_tick(edit tonight, :at_random(20), edit rng)
     for i, visitor in tonight.herd {
       if visitor.activity is :fleeing(_) and not was_fleeing[i] { bolts[i] += 1 }
       was_fleeing[i] = visitor.activity is :fleeing(_)
@@ -107,13 +96,10 @@ test "each deer is said to have bolted as many times as it was seen to start run
 }
 
 test "dawn lists a deer that hadn't come, with its guess from earlier nights" {
-  var first = Night.new(1)
-  while first.now < 1000 { first.step() }
-  dusk = first.following(seed: 2)
+  dusk = play(Night.new(1), :hands_off, until: 1000).following(seed: 2)
   var plants_by_bed: [Size; 4] = [0; 4]
   plants_by_bed[Int(dusk.all_deer()[0].tube)] = 1
-  var tonight = night.with_plants(dusk, plants_by_bed)
-  while not tonight.is_over() { tonight.step() }
+  tonight = play(night.with_plants(dusk, plants_by_bed), :hands_off)
   expect tonight.herd.size < 4
   for kind in Kind.all {
     expect reports(tonight).count(report => report[0].starts_with(kind.title)) == 1
@@ -124,9 +110,12 @@ test "dawn lists a deer that hadn't come, with its guess from earlier nights" {
 }
 
 test "a deer that last night misled gives the rhythm that it learned tonight, as the others do" {
+  // On both nights, the player chooses each moment for a while, and then lets go.
   var rng = random.new(246)
-  first = night.let_go_at(Size(random.new(246).between(200, 1700)), Night.new(246))
-  second = night.let_go_at(468, first.following(rng.below(Int.max_value())))
+  lets_go = Size(random.new(246).between(200, 1700))
+  first = play(play(Night.new(246), :cunning, until: lets_go), :hands_off)
+  dusk = first.following(rng.below(Int.max_value()))
+  second = play(play(dusk, :cunning, until: 468), :hands_off)
   expect second.herd.size == 4
   for i, report in reports(second) {
     visitor = second.herd[i]
@@ -186,8 +175,7 @@ test "a deer that was misled last night, and hadn't come tonight, guesses from t
   dusk = second_dawn(one_two_three(5, then: [20]), one_two_three(4, then: [20])).following(seed: 3)
   var plants_by_bed: [Size; 4] = [0; 4]
   plants_by_bed[Int(dusk.all_deer()[0].tube)] = 1
-  var tonight = night.with_plants(dusk, plants_by_bed)
-  while not tonight.is_over() { tonight.step() }
+  tonight = play(night.with_plants(dusk, plants_by_bed), :hands_off)
   report = reports(tonight)[place_of_buck(tonight)]
   expect report[0] == "Buck: “1.0, 2.0, 3.0, 1.0, 2.0, 3.0… seconds, and again.”"
   expect report[2] == "Hadn't come yet, and ate nothing."

@@ -1,12 +1,6 @@
 import random
-import ./helpers { played_until, style_at }
-
-// A night on which nobody has touched the gates, so the upper left tube clacks at 58, 108, 158…
-fn left_alone_until(tick: Size) -> Night {
-  var tonight = Night.new(1)
-  while tonight.now < tick { tonight.step() }
-  tonight
-}
+import ./helpers { style_at }
+import ./testing/players { play, play_tick }
 
 fn drawn(tonight: Night) -> List<Text> {
   var frame = Frame.new((79, 24))
@@ -18,15 +12,18 @@ fn drawn(tonight: Night) -> List<Text> {
 fn place(tick: Size, tonight: Night) -> Int { 39 + (tick - tonight.now).floor_div(5) }
 
 test "a lane has the clacks that were heard, the one that's expected, and the good moments" {
+  // Left alone, the upper left tube clacks at 58, 108, 158…
   // The stag has heard 708, 722, 758, 808 and 822, and expects 858.
-  lines = drawn(left_alone_until(830))
+  lines = drawn(play(Night.new(1), :hands_off, until: 830))
   expect lines[20]
     == " ↖ Stag       ●  ●      ●         ●  ● │▂···◆····▂▂▂▂▂▂▂▂▆▆▆▆▆▆▆▆▆▆▆▆▆▆▆▆▆▆▆▆▆"
   expect lines[10].starts_with(" Stag would flinch")
 }
 
 test "a deer's lane is empty until it comes" {
-  expect drawn(left_alone_until(0)).last_items(4).all(lane => lane.trim() == "│")
+  expect drawn(play(Night.new(1), :hands_off, until: 0))
+    .last_items(4)
+    .all(lane => lane.trim() == "│")
 }
 
 test "a caption says so when its deer has fled out of sight" {
@@ -76,7 +73,8 @@ test "each lane has just the clacks that its own deer heard, and its own predict
 }
 
 test "the mark for a clack that made a deer bolt keeps its color when another shares its column" {
-  tonight = played_until(368, seed: 1, flips: [(210, :right), (230, :middle), (340, :middle)])
+  tonight =
+    play(Night.new(1), :scripted([(210, :right), (230, :middle), (340, :middle)]), until: 368)
   var frame = Frame.new((79, 24))
   draw(edit frame, tonight)
   expect tonight.herd[1].tube is :upper_left and tonight.herd[1].activity is :fleeing(_)
@@ -88,8 +86,7 @@ test "each mark has the color of its deer's strongest reaction to the clacks in 
 ) {
   var tonight = Night.new(seed), rng = random.new(seed)
   while tonight.now < 900 {
-    if rng.below(20) == 0 { tonight.flip(layout.Gate.all[rng.below(3)]) }
-    tonight.step()
+    play_tick(edit tonight, :at_random(20), edit rng)
     if tonight.now % 49 != 0 { continue }
     var frame = Frame.new((79, 24))
     draw(edit frame, tonight)

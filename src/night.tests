@@ -1,88 +1,16 @@
 import ./deer { Reaction }
-import ./helpers { played_until }
-import ./layout { Side }
-
-fn Night.open(edit self, gate: Gate, side: Side) {
-  if @works.open_side(gate) != side { @flip(gate) }
-}
-
-fn Night.aim_at(edit self, tube: Tube) {
-  @open(:middle, tube.side)
-  is_upper = tube is :upper_left | :upper_right
-  @open(
-    if tube.side is :left { :left } else { :right },
-    if is_upper { tube.side } else { tube.side.opposite() },
-  )
-}
-
-type Player =
-  | idle(Tube)
-  | in_turn(ticks: Size)
-  | blind(ticks: Size)
-  | drumming(keys: Text, ticks: Size)  // presses these keys in turn, over and over
-  | cunning
-
-fn gate_for(key: u8) -> Gate { Gate.all["ASD".find(key) else panic("not a gate's key")] }
-
-// Trips the tube that would make the nearest deer bolt, or else tops up the emptiest.
-fn cunning_choice(night: Night) -> Tube {
-  for visitor in night.herd.sorted_by(
-    visitor => visitor.paces - night.bed_by(visitor.tube).edge()
-  ) {
-    tube = night.works.bamboo(visitor.tube)
-    lacking = tube.capacity - tube.water
-    if lacking <= 40
-        and night.bed_by(visitor.tube).standing() > 0
-        and visitor.fright_from(visitor.tube, night.now + lacking + 20) >= deer.bolting_fright {
-      return visitor.tube
-    }
-  }
-
-  Tube.all.max_by(tube => tube.capacity - night.works.bamboo(tube).water) else panic("no tubes")
-}
-
-fn play(seed: Int, player: Player) -> Night { play_from(Night.new(seed), seed, player) }
-
-fn play_from(dusk: Night, seed: Int, player: Player) -> Night {
-  var night = dusk, rng = random.new(seed)
-  while not night.is_over() {
-    match player {
-      :idle(tube) => night.aim_at(tube)
-      :in_turn(spell) => night.aim_at(Tube.all[night.now / spell % 4])
-      :blind(spell) => if rng.below(spell) == 0 { night.flip(Gate.all[rng.below(3)]) }
-      :drumming(keys, spell) => if night.now > 0 and night.now % spell == 0 {
-        night.flip(gate_for(keys[(night.now / spell - 1) % keys.size]))
-      }
-      :cunning => if night.now % 10 == 0 { night.aim_at(cunning_choice(night)) }
-    }
-
-    night.step()
-  }
-
-  night
-}
-
-// Plays a night by choosing each moment until this tick, and then leaves the gates alone.
-pub fn let_go_at(tick: Size, dusk: Night) -> Night {
-  var night = dusk
-  while not night.is_over() {
-    if night.now < tick and night.now % 10 == 0 { night.aim_at(cunning_choice(night)) }
-    night.step()
-  }
-
-  night
-}
+import ./testing/players { Player, play, play_tick }
 
 fn saved_in(nights: Size, player: Player) -> Int {
-  List.filled_by(nights, seed => play(seed, player).surviving_plants()).sum()
+  List.filled_by(nights, seed => play(Night.new(seed), player, seed).surviving_plants()).sum()
 }
 
 // Plays a season to its last dawn.
 fn play_season(seed: Int, player: Player) -> Night {
-  var night = play(seed, player)
+  var night = play(Night.new(seed), player, seed)
   while night.surviving_plants() > 0 and night.number < 5 {
     next_seed = seed + 1000 * night.number
-    night = play_from(night.following(next_seed), next_seed, player)
+    night = play(night.following(next_seed), player, next_seed)
   }
 
   night
@@ -100,9 +28,9 @@ test "four different deer come in the first 32 seconds, one to each bed" (seed: 
 }
 
 test "if the gates are left alone, the deer get used to it and eat everything" {
-  (seed, player) = (each(0..5), Player.idle(each(Tube.all)))
-  expect play(seed, player).surviving_plants() == 0
-  night = play_from(with_tough_plants(Night.new(seed)), seed, player)
+  (seed, player) = (each(0..5), Player.aiming_at(each(Tube.all)))
+  expect play(Night.new(seed), player, seed).surviving_plants() == 0
+  night = play(with_tough_plants(Night.new(seed)), player)
   late = night.clacks.filter(clack => clack.tick > dawn / 2)
   expect late.size >= 10
   for clack in late {
@@ -157,7 +85,8 @@ test "a bed only loses a bite when its own deer is grazing at its edge" (
 }
 
 test "each deer has learned the intervals between all the clacks since it came" {
-  night = play(each(0..5), :blind(20))
+  seed = each(0..5)
+  night = play(Night.new(seed), :at_random(20), seed)
   for i, visitor in night.herd {
     heard = night.clacks.filter(clack => clack.impressions.size > i)
     expect visitor.ear.intervals.size == heard.size - 1
@@ -168,13 +97,8 @@ test "each deer has learned the intervals between all the clacks since it came" 
 }
 
 test "two tubes that tip together make two clacks, and a deer hears them both" {
-  var night = Night.new(each(0..5))
-  for (tick, gate) in [(20, Gate.right), (80, :middle), (190, :middle)] {
-    while night.now < tick { night.step() }
-    night.flip(gate)
-  }
-
-  while night.now < 218 { night.step() }
+  player = Player.scripted([(20, :right), (80, :middle), (190, :middle)])
+  night = play(Night.new(each(0..5)), player, until: 218)
   both = night.clacks.last_items(2)
   expect both.map(clack => (clack.tick, clack.tube)) == [(218, :upper_left), (218, :lower_right)]
   expect both.all(clack => clack.impressions.size == night.herd.size)
@@ -182,7 +106,7 @@ test "two tubes that tip together make two clacks, and a deer hears them both" {
 }
 
 test "a deer that predicted the moment goes on grazing, even if two tubes clack in it" {
-  var night = played_until(484, seed: 4, flips: [(191, :left), (468, :left)])
+  var night = play(Night.new(4), :scripted([(191, :left), (468, :left)]), until: 484)
   expect night.herd[0].activity is :grazing and night.herd[0].ear.prediction() == 485
   night.step()
   expect night.clacks.count(clack => clack.tick == 485) == 2
@@ -190,7 +114,7 @@ test "a deer that predicted the moment goes on grazing, even if two tubes clack 
 }
 
 test "a deer bolts at a surprise from its own tube, even if another clacks in the same moment" {
-  var night = played_until(358, seed: 4, flips: [(235, :left), (336, :left)])
+  var night = play(Night.new(4), :scripted([(235, :left), (336, :left)]), until: 358)
   expect night.herd[0].activity is :grazing and night.herd[0].ear.prediction() == 250
   night.step()
   expect night.clacks.last_items(2).map(clack => (clack.tick, clack.tube))
@@ -206,7 +130,7 @@ test "priming the tubes and choosing the moment saves over three quarters of the
 
 test "flipping gates at random, or feeding the tubes in turn, saves under half" {
   spell = each(5, 20, 40, 60, 100)
-  expect saved_in(10, :blind(spell)) < 120
+  expect saved_in(10, :at_random(spell)) < 120
   expect saved_in(10, :in_turn(spell)) < 120
 }
 
@@ -238,7 +162,7 @@ test "choosing the moment wins nearly every season" {
 test "flipping gates at random, or feeding the tubes in turn, hardly ever wins a season" {
   set_time_limit(120s)
   spell = each(5, 20, 40, 60, 100)
-  player = each(Player.blind(spell), :in_turn(spell))
+  player = each(Player.at_random(spell), :in_turn(spell))
   expect wins_in(100, player) == if player is :in_turn(100) { 3 } else { 0 }
 }
 
@@ -304,7 +228,7 @@ test "one deer takes 8, 7, 6, 5 and 4 seconds to eat a plant, on nights one to f
 }
 
 test "a deer is surprised by a night's first clack, and then expects the rhythm that it remembers" {
-  var first = played_until(640, seed: 1, flips: [])
+  var first = play(Night.new(1), :hands_off, until: 640)
   kind = each(Kind.all)
   for edit visitor in first.herd {
     visitor = Deer.new(visitor.kind, visitor.tube)
@@ -330,10 +254,7 @@ test "each deer keeps the intervals of the whole season, and none between nights
   var night = Night.new(seed), rng = random.new(seed), expected = Map<Kind, List<Size>>()
   loop {
     // Some of these nights are left before every deer has come.
-    for _ in 0..rng.below(1000) {
-      if rng.below(20) == 0 { night.flip(Gate.all[rng.below(3)]) }
-      night.step()
-    }
+    for _ in 0..rng.below(1000) { play_tick(edit night, :at_random(20), edit rng) }
 
     expect Kind.all.all(kind => night.all_deer().count(visitor => visitor.kind == kind) == 1)
     for i, visitor in night.all_deer() {
@@ -479,10 +400,9 @@ test "all through a season, plants are accounted for, and deer move on only as t
   spell = rng.between(5, 60)
   while night.surviving_plants() > 0 and not (night.is_over() and night.number == 5) {
     if night.is_over() { (night, bolts) = (night.following(rng.below(1000)), [0; 4]) }
-    if rng.below(spell) == 0 { night.flip(Gate.all[rng.below(3)]) }
     beds_before = night.beds
     places = night.herd.map(visitor => (visitor.tube, visitor.paces, visitor.activity))
-    night.step()
+    play_tick(edit night, :at_random(spell), edit rng)
     expect night.plants_at_dusk == night.surviving_plants() + night.herd.sum(one => one.eaten)
     expect every i in 0..4 { night.beds[i].bites_left <= beds_before[i].bites_left }
     expect Tube.all.all(tube => night.herd.count(visitor => visitor.tube == tube) <= 2)
@@ -499,9 +419,9 @@ test "all through a season, plants are accounted for, and deer move on only as t
 }
 
 test "the water's own rhythm doesn't keep working because a deer also heard it last night" {
-  (seed, player) = (each(0..10), Player.idle(each(Tube.all)))
-  first = play_from(with_tough_plants(Night.new(seed)), seed, player)
-  second = play_from(with_tough_plants(first.following(seed)), seed, player)
+  (seed, player) = (each(0..10), Player.aiming_at(each(Tube.all)))
+  first = play(with_tough_plants(Night.new(seed)), player)
+  second = play(with_tough_plants(first.following(seed)), player)
   late = second.clacks.filter(clack => clack.tick > dawn / 2)
   expect late.size >= 10
   for clack in late {
@@ -691,14 +611,13 @@ fn modeled_bed(own: Tube, bolts: Int, places: [Tube], plants_by_bed: [Size]) -> 
 fn check_season_against_model(seed: Int, is_cunning: Bool) -> Int {
   var night = Night.new(seed), rng = random.new(seed), given_up = 0
   spell = rng.between(5, 60)
+  player: Player = if is_cunning { :cunning } else { :at_random(spell) }
   loop {
     var places = night.all_deer().map(one => one.tube), bolts = [0; 4], was_fleeing = [false; 4]
     var ears = night.all_deer().map(one => one.ear)  // These only hear, and never go anywhere.
     while not night.is_over() {
-      if is_cunning and night.now % 10 == 0 { night.aim_at(cunning_choice(night)) }
-      if not is_cunning and rng.below(spell) == 0 { night.flip(Gate.all[rng.below(3)]) }
       (come, heard, plants_by_bed) = (night.herd.size, night.clacks.size, night.plants_by_bed())
-      night.step()
+      play_tick(edit night, player, edit rng)
 
       // A deer that comes chooses before any other moves or eats.
       if night.herd.size > come {

@@ -5,6 +5,7 @@ import ./layout { Channel, Point, Tube, at }
 import ./deer { Kind }
 import ./night { Night }
 import ./sprites
+import ./testing/players { Player, play, play_game_tick, play_tick }
 
 // The program on a screen with no terminal.
 type Screen { game: Game, session: ui.Session }
@@ -299,14 +300,12 @@ test "each tube's spill is seen in every cell of the channel beneath it" {
 }
 
 test "dawn gives its verdict on the night, and none on a season that goes on" {
-  var screen = Screen.new()
+  var screen = Screen.new(), rng = random.new(0)
   for _ in 0..night.dawn { screen.game.step() }
   screen.press("\r")
   screen.press(" ")
   while screen.game.phase is :playing {
-    screen.game.step()
-    now = screen.game.tonight.now
-    if now % 50 == 0 { screen.game.flip(Gate.all[now / 50 % 3]) }
+    play_game_tick(edit screen.game, :drumming("SDA", 50), edit rng)
   }
 
   saved = screen.game.tonight.surviving_plants()
@@ -365,8 +364,7 @@ test "two clacks at once are both shown, each under its own stone" {
 test "each deer shows its own reaction to a clack, above its own head" {
   var screen = Screen.new(), rng = random.new(each(0..3)), seen = Set<Char>()
   while screen.game.tonight.now < night.dawn - 1 {
-    if rng.below(20) == 0 { screen.game.flip(Gate.all[rng.below(3)]) }
-    screen.game.step()
+    play_game_tick(edit screen.game, :at_random(20), edit rng)
     clack = screen.game.tonight.clacks.last() else continue
     if clack.tick < screen.game.tonight.now { continue }
     recent = screen.game.tonight.clacks.filter(other => clack.tick - other.tick < 24)
@@ -396,8 +394,7 @@ fn watch_pairs(seed: Int, check: fn(Night, Size, Size, List<Text>)) {
   rng.shuffle(edit plants_by_bed)
   var tonight = night.with_plants(Night.new(seed), plants_by_bed)
   while tonight.now < 1200 and not tonight.is_over() {
-    if rng.below(40) == 0 { tonight.flip(Gate.all[rng.below(3)]) }
-    tonight.step()
+    play_tick(edit tonight, :at_random(40), edit rng)
     if tonight.now % 5 != 0 or tonight.is_over() { continue }
     text = picture(playing(tonight)).text()
     for near, one in tonight.herd {
@@ -633,13 +630,13 @@ test "all through a season, a deer is seen only where it is, and not at all whil
   set_time_limit(120s)
   var game = Game.new(seed), rng = random.new(seed)
   spell = rng.between(5, 60)
+  player: Player = if is_idle { :hands_off } else { :at_random(spell) }
   while game.best is none {
     game.go_on()
     game.toggle()
     while game.phase is :playing {
       if rng.below(25) == 0 { expect_deer_in_their_places(game.tonight) }
-      if not is_idle and rng.below(spell) == 0 { game.flip(Gate.all[rng.below(3)]) }
-      game.step()
+      play_game_tick(edit game, player, edit rng)
     }
   }
 }
@@ -687,9 +684,8 @@ test "of two deer that leave one bed, the one that has lain down isn't drawn thr
 }
 
 test "a deer at the edge of the woods flinches in its lane, and isn't seen in the garden" {
-  var tonight =
-    night.with_herd([:upper_left, :lower_right, :lower_left, :lower_right], [0, 0, 0, 2])
-  while tonight.now < 900 { tonight.step() }
+  start = night.with_herd([:upper_left, :lower_right, :lower_left, :lower_right], [0, 0, 0, 2])
+  var tonight = play(start, :hands_off, until: 900)
   var activities = List<deer.Activity>()
   while tonight.now < 1100 {
     // This holds the upper left tube back until five seconds after the fawn expects a clack.
@@ -755,11 +751,7 @@ test "a deer's arrow, caption and forecast go to the next bed as its second run 
   expect night.bed_after_scare(edit tonight, 0) is :upper_left
 
   // This holds the upper left tube back until five seconds after the fawn expects a clack.
-  while tonight.now < 1349 {
-    if tonight.now is 1200 | 1297 { tonight.flip(:left) }
-    tonight.step()
-  }
-
+  tonight = play(tonight, :scripted([(1200, :left), (1297, :left)]), until: 1349)
   expect tonight.herd[0].activity is :grazing and tonight.herd[0].paces == 13
   expect tonight.herd[0].ear.prediction() == 1250
   tonight.step()
