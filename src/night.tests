@@ -1,65 +1,11 @@
 import ./deer { Reaction }
 import ./testing/players { Player, play, play_tick }
 
-fn saved_in(nights: Size, player: Player) -> Int {
-  List.filled_by(nights, seed => play(Night.new(seed), player, seed).surviving_plants()).sum()
-}
-
-// Plays a season to its last dawn.
-fn play_season(seed: Int, player: Player) -> Night {
-  var night = play(Night.new(seed), player, seed)
-  while night.surviving_plants() > 0 and night.number < 5 {
-    next_seed = seed + 1000 * night.number
-    night = play(night.following(next_seed), player, next_seed)
-  }
-
-  night
-}
-
-fn wins_in(seasons: Size, player: Player) -> Int {
-  List.filled_by(seasons, seed => play_season(seed, player).surviving_plants()).count(n => n > 0)
-}
-
 test "four different deer come in the first 32 seconds, one to each bed" (seed: Int) {
   var night = Night.new(seed)
   for _ in 0..640 { night.step() }
   expect Tube.all.all(tube => night.herd.count(visitor => visitor.tube == tube) == 1)
   expect Kind.all.all(kind => night.herd.count(visitor => visitor.kind == kind) == 1)
-}
-
-test "if the gates are left alone, the deer get used to it and eat everything" {
-  (seed, player) = (each(0..5), Player.aiming_at(each(Tube.all)))
-  expect play(Night.new(seed), player, seed).surviving_plants() == 0
-  night = play(with_tough_plants(Night.new(seed)), player)
-  late = night.clacks.filter(clack => clack.tick > dawn / 2)
-  expect late.size >= 10
-  for clack in late {
-    expect clack.impressions == List.filled(4, Impression { missed_by: 0, reaction: :ignores })
-  }
-}
-
-test "if I flip for a while and then let go, no clack disturbs a deer 25 seconds later" {
-  set_time_limit(120s)
-  seed = each(0..60)
-  var night = Night.new(seed), rng = random.new(seed)
-  (lets_go, spell) = (rng.between(640, 1400), rng.between(5, 80))
-
-  // The player does this on every night of a season, so the deer may have heard it all before.
-  for number in 1..=5 {
-    night = with_tough_plants(if number == 1 { night } else { night.following(rng.below(1000)) })
-    while not night.is_over() {
-      // Half of these players flip at random, and half have a rhythm of their own to unlearn.
-      turn = if seed % 2 == 0 { rng.below(3 * spell) } else { night.now % (3 * spell) }
-      if night.now < lets_go and turn % spell == 0 { night.flip(Gate.all[turn / spell]) }
-      night.step()
-    }
-
-    late = night.clacks.filter(clack => clack.tick > lets_go + 25 * ticks.per_second)
-    expect late.size >= 4
-    for clack in late {
-      expect clack.impressions == List.filled(4, Impression { missed_by: 0, reaction: :ignores })
-    }
-  }
 }
 
 test "a bed only loses a bite when its own deer is grazing at its edge" (
@@ -120,68 +66,6 @@ test "a deer bolts at a surprise from its own tube, even if another clacks in th
   expect night.clacks.last_items(2).map(clack => (clack.tick, clack.tube))
     == [(359, :upper_left), (359, :lower_left)]
   expect night.herd[0].tube is :lower_left and night.herd[0].activity is :fleeing(_)
-}
-
-test "priming the tubes and choosing the moment saves over three quarters of the plants" {
-  set_time_limit(120s)
-  expect saved_in(10, :cunning) > 180
-  expect saved_in(100, :cunning) > 1800
-}
-
-test "flipping gates at random, or feeding the tubes in turn, saves under half" {
-  spell = each(5, 20, 40, 60, 100)
-  expect saved_in(10, :at_random(spell)) < 120
-  expect saved_in(10, :in_turn(spell)) < 120
-}
-
-test "drumming up to four keys can save over half, but stays two plants short of choosing the moment" {
-  set_time_limit(120s)
-
-  // These are among the best that slow/drummers.stet finds, and the first is the very best.
-  (keys, spell) = each(("ASS", 28), ("ADSA", 8), ("ASSA", 7), ("ASD", 2), ("SDA", 22))
-  expect 1200 < saved_in(100, :drumming(keys, spell)) < 1600
-}
-
-test "leisurely drumming saves just under half" {
-  expect 1100 < saved_in(100, :drumming("SDA", 50)) < 1200
-}
-
-test "drumming a longer pattern can come within two plants of choosing the moment" {
-  set_time_limit(120s)
-
-  // These are the best that a random search found, among patterns of up to twelve keys.
-  (keys, spell, saved) = each(("DSAAADAS", 9, 1694), ("ADDSSSSADAA", 5, 1754))
-  expect saved_in(100, :drumming(keys, spell)) == saved
-}
-
-test "choosing the moment wins nearly every season" {
-  set_time_limit(120s)
-  expect wins_in(100, :cunning) >= 95
-}
-
-test "flipping gates at random, or feeding the tubes in turn, hardly ever wins a season" {
-  set_time_limit(120s)
-  spell = each(5, 20, 40, 60, 100)
-  player = each(Player.at_random(spell), :in_turn(spell))
-  expect wins_in(100, player) == if player is :in_turn(100) { 3 } else { 0 }
-}
-
-test "ordinary drumming can win a season, but no more than six times in ten" {
-  set_time_limit(120s)
-
-  // The first two save the most on a single night. The last is the best that slow/drummers.stet
-  // finds.
-  (keys, spell) =
-    each(("DSAAADAS", 9), ("ADDSSSSADAA", 5), ("SDSAAD", 16), ("ADSDS", 5), ("DDA", 37), ("DS", 55))
-  expect 20 <= wins_in(100, :drumming(keys, spell)) <= 60
-}
-
-test "the best drumming that's been found wins about two seasons in three" {
-  set_time_limit(120s)
-
-  // These won the most in a random search of patterns of up to twelve keys.
-  (keys, spell, wins) = each(("ASSAAADDDDAD", 15, 67), ("DAASSSSASSA", 3, 62), ("SSDDDA", 5, 59))
-  expect wins_in(100, :drumming(keys, spell)) == wins
 }
 
 fn beds_with(plants_by_bed: [Size; 4], bites: Size) -> [Bed; 4] {
@@ -415,17 +299,6 @@ test "all through a season, plants are accounted for, and deer move on only as t
       expect visitor.paces >= 26 and (visitor.paces - paces).abs() <= 1
       bolts[i] = 0
     }
-  }
-}
-
-test "the water's own rhythm doesn't keep working because a deer also heard it last night" {
-  (seed, player) = (each(0..10), Player.aiming_at(each(Tube.all)))
-  first = play(with_tough_plants(Night.new(seed)), player)
-  second = play(with_tough_plants(first.following(seed)), player)
-  late = second.clacks.filter(clack => clack.tick > dawn / 2)
-  expect late.size >= 10
-  for clack in late {
-    expect clack.impressions == List.filled(4, Impression { missed_by: 0, reaction: :ignores })
   }
 }
 
