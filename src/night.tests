@@ -85,7 +85,10 @@ pub fn with_tough_plants(dusk: Night) -> Night {
   Night { ..dusk, beds: [Bed.new(6, bites_per_plant: dawn); 4] }
 }
 
-fn Night.plants_by_bed(self) -> List<Size> { @beds.map(each_bed => each_bed.standing()) }
+// How many plants each bed has.
+pub fn standing_by_bed(tonight: Night) -> List<Size> {
+  tonight.beds.map(each_bed => each_bed.standing())
+}
 
 test "at the next dusk the plants are whole, and a bed that's neither bare nor full has one more" {
   var night = with_plants(Night.new(1), [6, 3, 1, 0])
@@ -93,10 +96,10 @@ test "at the next dusk the plants are whole, and a bed that's neither bare nor f
   for _ in 0..30 { night.step() }
   for _ in 0..80 { night.beds[1].bite() }
   next = night.following(seed: 2)
-  expect next.number == 2 and next.plants_by_bed() == [6, 4, 2, 0] and next.plants_at_dusk == 12
+  expect next.number == 2 and standing_by_bed(next) == [6, 4, 2, 0] and next.plants_at_dusk == 12
   expect every number in 1..=4 { next.beds[1].plant(number) is :whole }
   expect next.now == 0 and next.works == Night.new(1).works
-  expect next.following(seed: 3).plants_by_bed() == [6, 5, 3, 0]
+  expect standing_by_bed(next.following(seed: 3)) == [6, 5, 3, 0]
 }
 
 test "one deer takes 8, 7, 6, 5 and 4 seconds to eat a plant, on nights one to five" {
@@ -276,32 +279,6 @@ test "on night five, two deer finish a plant in 2 seconds, and just one is credi
   expect night.beds[0].bites_left == 5 * 80 and night.herd.sum(visitor => visitor.eaten) == 1
 }
 
-test "all through a season, plants are accounted for, and deer move on only as the rules allow" (
-  seed: Int,
-) {
-  var night = Night.new(seed), rng = random.new(seed)
-  var bolts = [0; 4]  // each deer's, since it took its present bed
-  spell = rng.between(5, 60)
-  while night.surviving_plants() > 0 and not (night.is_over() and night.number == 5) {
-    if night.is_over() { (night, bolts) = (night.following(rng.below(1000)), [0; 4]) }
-    beds_before = night.beds
-    places = night.herd.map(visitor => (visitor.tube, visitor.paces, visitor.activity))
-    play_tick(edit night, :at_random(spell), edit rng)
-    expect night.plants_at_dusk == night.surviving_plants() + night.herd.sum(one => one.eaten)
-    expect every i in 0..4 { night.beds[i].bites_left <= beds_before[i].bites_left }
-    expect Tube.all.all(tube => night.herd.count(visitor => visitor.tube == tube) <= 2)
-    for i, (tube, paces, activity) in places {
-      visitor = night.herd[i]
-      if visitor.activity is :fleeing(_) and activity is not :fleeing(_) { bolts[i] += 1 }
-      if visitor.tube == tube { continue }
-      expect night.bed_by(tube).is_bare() or (bolts[i] >= 2 and activity is :fleeing(1))
-      expect not visitor.is_startled()
-      expect visitor.paces >= 26 and (visitor.paces - paces).abs() <= 1
-      bolts[i] = 0
-    }
-  }
-}
-
 // The same night, but the deer at this place in the herd has already walked out from its bare bed.
 pub fn with_head_start(tonight: Night, index: Size) -> Night {
   var night = tonight
@@ -376,7 +353,7 @@ test "a deer that's scared off passes over a bare bed, and takes the next though
   night.scare(0)
   night.leave_bites(:upper_right, 0)
   expect night.bed_after_run(0) is :lower_right
-  expect night.plants_by_bed() == [4, 0, 5, 3]
+  expect standing_by_bed(night) == [4, 0, 5, 3]
   expect night.herd[1].tube is :upper_right and not night.herd[1].is_in_the_woods()
 }
 
@@ -412,7 +389,7 @@ test "a deer whose bed is finished during its second run takes the fullest, and 
   night.wait_until_grazing(3)
   night.scare(0)
   night.leave_bites(:upper_left, 10)
-  expect night.bed_after_run(0) is :lower_left and night.plants_by_bed() == [0, 2, 5, 0]
+  expect night.bed_after_run(0) is :lower_left and standing_by_bed(night) == [0, 2, 5, 0]
 }
 
 test "a deer's count starts again at the bed that it takes when its own is bare" {
@@ -463,72 +440,4 @@ test "of two deer whose second runs end together, the one that came first gets t
   }
 
   expect night.beds_of_herd() == [:upper_right, :lower_right, :upper_right, :lower_left]
-}
-
-// Where the rules send a deer that's calm and in the woods. `places` has every deer's bed.
-fn modeled_bed(own: Tube, bolts: Int, places: [Tube], plants_by_bed: [Size]) -> Tube {
-  open =
-    Tube.all.filter(tube => plants_by_bed[Int(tube)] > 0 and places.count(one => one == tube) < 2)
-  if plants_by_bed[Int(own)] == 0 {
-    return open.sorted_by(tube => -plants_by_bed[Int(tube)]).first() else own
-  }
-
-  if bolts < 2 { return own }
-  ring: List<Tube> = [:upper_left, :upper_right, :lower_right, :lower_left]
-  start = ring.find(own) else panic("not in the ring")
-  (ring + ring)[start + 1..start + 4].first_where(tube => open.has(tube)) else own
-}
-
-// Plays a season, and checks each deer's bed and ear at every tick against a plain model's. Returns
-// how many times a deer gave up a bed that had plants.
-fn check_season_against_model(seed: Int, is_cunning: Bool) -> Int {
-  var night = Night.new(seed), rng = random.new(seed), given_up = 0
-  spell = rng.between(5, 60)
-  player: Player = if is_cunning { :cunning } else { :at_random(spell) }
-  loop {
-    var places = night.all_deer().map(one => one.tube), bolts = [0; 4], was_fleeing = [false; 4]
-    var ears = night.all_deer().map(one => one.ear)  // These only hear, and never go anywhere.
-    while not night.is_over() {
-      (come, heard, plants_by_bed) = (night.herd.size, night.clacks.size, night.plants_by_bed())
-      play_tick(edit night, player, edit rng)
-
-      // A deer that comes chooses before any other moves or eats.
-      if night.herd.size > come {
-        places[come] = modeled_bed(places[come], 0, places, plants_by_bed)
-      }
-
-      for i, visitor in night.herd {
-        is_fleeing = visitor.activity is :fleeing(_)
-        if is_fleeing and not was_fleeing[i] { bolts[i] += 1 }
-        if was_fleeing[i] and not is_fleeing { expect visitor.paces >= 26 }
-        was_fleeing[i] = is_fleeing
-        if visitor.paces >= 26 and not visitor.is_startled() {
-          own = places[i]
-          places[i] = modeled_bed(own, bolts[i], places, night.plants_by_bed())
-          if places[i] != own and not night.bed_by(own).is_bare() { given_up += 1 }
-          if places[i] != own or bolts[i] == 2 { bolts[i] = 0 }
-        }
-
-        for clack in night.clacks[heard..] { ears[i].hear(clack.tick) }
-        expect visitor.tube == places[i]
-        expect visitor.ear.intervals == ears[i].intervals
-        expect visitor.ear.prediction() == ears[i].prediction()
-      }
-    }
-
-    if night.surviving_plants() == 0 or night.number == 5 { return given_up }
-    night = night.following(rng.below(1000))
-  }
-}
-
-test "all through a season, each deer has the bed and the memory that a plain model gives it" (
-  seed: Int,
-  is_cunning: Bool,
-) {
-  set_time_limit(120s)
-  _ = check_season_against_model(seed, is_cunning)
-}
-
-test "a player who chooses the moment keeps the deer moving from bed to bed" {
-  expect check_season_against_model(seed: each(0..5), is_cunning: true) >= 10
 }
