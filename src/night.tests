@@ -175,6 +175,13 @@ pub fn with_draw(dusk: Night, tubes: [Tube; 4]) -> Night {
   night
 }
 
+// The same dusk, but the last deer doesn't come until just before dawn.
+pub fn with_latecomer(dusk: Night) -> Night {
+  var night = dusk
+  night.awaited[3].tick = dawn - 1
+  night
+}
+
 // The second night in a garden of 6, 4, 2 and 0, just as a deer that was drawn for the bare bed
 // comes.
 pub fn second_night(seed: Int) -> Night {
@@ -225,51 +232,6 @@ pub fn after_hearing(dusk: Night, intervals: [Size]) -> Night {
   Night { ..dusk, now: dawn, herd, awaited: [] }
 }
 
-fn Night.beds_of_herd(self) -> List<Tube> { @herd.map(visitor => visitor.tube) }
-
-test "a deer that's drawn for a bare bed chooses as it comes, and the bed's own deer still joins it" {
-  var night = second_night(seed: each(0..5))
-  expect night.beds_of_herd() == [:upper_left] and night.herd[0].paces == 26
-  while night.herd.size < 2 { night.step() }
-  expect night.beds_of_herd() == [:upper_left, :upper_left]
-}
-
-test "a deer that has yet to come holds its place, so a second newcomer goes elsewhere" {
-  dusk = with_plants(Night.new(1), [6, 4, 0, 0])
-  var night = with_draw(dusk, [:lower_right, :lower_left, :upper_left, :upper_right])
-  while night.herd.size < 2 { night.step() }
-  expect night.beds_of_herd() == [:upper_left, :upper_right]
-}
-
-test "a deer passes over a fuller bed that has two deer already" {
-  var night = with_herd([:upper_left, :upper_left, :lower_left, :upper_right], [5, 3, 0, 0])
-  while night.herd[2].tube is :lower_left { night.step() }
-  expect night.herd[2].tube is :upper_right and night.herd[2].paces >= 26
-  while night.herd[2].activity is not :grazing { night.step() }
-  expect night.herd[2].paces == 7
-}
-
-test "of beds with as many plants, a deer takes the first of upper left and right, lower left and right" {
-  (plants_by_bed, leaver, expected) = each(
-    ([Size(0), 4, 4, 2], 0, Tube.upper_right),
-    ([Size(4), 4, 4, 0], 3, Tube.upper_left),
-    ([Size(0), 3, 4, 4], 0, Tube.lower_left),
-    ([Size(0), 3, 3, 4], 0, Tube.lower_right),
-  )
-
-  var night = with_herd([:upper_left, :upper_right, :lower_left, :lower_right], plants_by_bed)
-  while night.herd[leaver].tube == Tube.all[leaver] { night.step() }
-  expect night.herd[leaver].tube == expected
-}
-
-test "if no bed has room, the other deer lie down in the woods" {
-  tubes: [Tube; 4] = [:upper_left, :lower_right, :lower_left, :lower_right]
-  var night = with_herd(tubes, [0, 0, 0, 2])
-  for _ in 0..1000 { night.step() }
-  expect night.beds_of_herd() == tubes
-  expect [0, 2].all(i => night.herd[i].activity is :resting and night.herd[i].paces >= 26)
-}
-
 test "on night five, two deer finish a plant in 2 seconds, and just one is credited with it" {
   var night = with_herd([:upper_left, :upper_left, :lower_left, :lower_right], [6, 0, 6, 6])
   night.beds[0] = Bed.new(6, bites_per_plant(5))
@@ -287,157 +249,53 @@ pub fn with_head_start(tonight: Night, index: Size) -> Night {
   night
 }
 
-// The deer at this place in the herd reacts as if its tube had clacked this long after it expected.
-// No other deer hears that, and none learns from it.
-fn Night.surprise(edit self, index: Size, late: Size) -> Reaction {
-  edit visitor = @herd[index]
-  visitor.react(visitor.tube, (visitor.ear.prediction() else @now) + late)
+// Takes bites from a bed until it has this many, as if the plants that go had never been there.
+pub fn leave_bites(edit tonight: Night, tube: Tube, bites: Size) {
+  edit its_bed = tonight.beds[Int(tube)]
+  tonight.plants_at_dusk -= its_bed.standing()
+  while its_bed.bites_left > bites { its_bed.bite() }
+  tonight.plants_at_dusk += its_bed.standing()
 }
 
-fn Night.wait_until_grazing(edit self, index: Size) {
-  while @herd[index].activity is not :grazing {
-    expect not @is_over()
-    @step()
+// The deer at this place in the herd reacts as if its tube had clacked this long after it expected.
+// No other deer hears that, and none learns from it.
+pub fn surprise(edit tonight: Night, index: Size, late: Size) -> Reaction {
+  edit visitor = tonight.herd[index]
+  visitor.react(visitor.tube, (visitor.ear.prediction() else tonight.now) + late)
+}
+
+pub fn wait_until_grazing(edit tonight: Night, index: Size) {
+  while tonight.herd[index].activity is not :grazing {
+    expect not tonight.is_over()
+    tonight.step()
   }
 }
 
 // Makes that deer bolt as soon as it's grazing, unless a real clack does so first.
-fn Night.scare(edit self, index: Size) {
-  while @herd.get(index)?.activity is not some(:grazing | :fleeing(_)) {
-    expect not @is_over()
-    @step()
+pub fn scare(edit tonight: Night, index: Size) {
+  while tonight.herd.get(index)?.activity is not some(:grazing | :fleeing(_)) {
+    expect not tonight.is_over()
+    tonight.step()
   }
 
-  if @herd[index].activity is :grazing { expect @surprise(index, late: 100) is :bolts }
+  if tonight.herd[index].activity is :grazing {
+    expect surprise(edit tonight, index, late: 100) is :bolts
+  }
 }
 
 // Goes on until that deer's run ends, and returns the bed that it then heads for.
-fn Night.bed_after_run(edit self, index: Size) -> Tube {
-  own = @herd[index].tube
-  while @herd[index].activity is :fleeing(_) {
-    expect @herd[index].tube == own and not @is_over()
-    @step()
+pub fn bed_after_run(edit tonight: Night, index: Size) -> Tube {
+  own = tonight.herd[index].tube
+  while tonight.herd[index].activity is :fleeing(_) {
+    expect tonight.herd[index].tube == own and not tonight.is_over()
+    tonight.step()
   }
 
-  expect @herd[index].activity is :walking(_)
-  @herd[index].tube
+  expect tonight.herd[index].activity is :walking(_)
+  tonight.herd[index].tube
 }
 
-pub fn bed_after_scare(edit night: Night, index: Size) -> Tube {
-  night.scare(index)
-  night.bed_after_run(index)
-}
-
-test "as its second run ends, a deer takes the next bed clockwise, as far out as it was" {
-  (own, next) = each(
-    (Tube.upper_left, Tube.upper_right),
-    (:upper_right, :lower_right),
-    (:lower_right, :lower_left),
-    (:lower_left, :upper_left),
-  )
-
-  var night = with_herd(Tube.all, [6, 6, 6, 6])
-  index = Int(own)
-  expect bed_after_scare(edit night, index) == own
-  night.scare(index)
-  expect night.herd[index].paces == 13
-  expect night.bed_after_run(index) == next
-  expect night.herd[index].paces == 66 and night.herd[index].drawn_for == own
-  night.wait_until_grazing(index)
-  expect night.herd[index].nose() == next.path(13)
-}
-
-test "a deer that's scared off passes over a bare bed, and takes the next though another is fuller" {
-  var night = with_herd(Tube.all, [4, 6, 5, 3])
-  expect bed_after_scare(edit night, 0) is :upper_left
-  night.scare(0)
-  night.leave_bites(:upper_right, 0)
-  expect night.bed_after_run(0) is :lower_right
-  expect standing_by_bed(night) == [4, 0, 5, 3]
-  expect night.herd[1].tube is :upper_right and not night.herd[1].is_in_the_woods()
-}
-
-fn Night.leave_bites(edit self, tube: Tube, bites: Size) {
-  edit its_bed = @beds[Int(tube)]
-  @plants_at_dusk -= its_bed.standing()
-  while its_bed.bites_left > bites { its_bed.bite() }
-  @plants_at_dusk += its_bed.standing()
-}
-
-test "three flinches, a bolt and a fright on the run are one bolt, so the deer walks back" {
-  var night = with_herd(Tube.all, [6, 6, 6, 6])
-  for _ in 0..3 {
-    expect night.surprise(0, late: 40) is :flinches
-    night.wait_until_grazing(0)
-  }
-
-  expect night.surprise(0, late: 80) is :bolts and night.herd[0].activity == :fleeing(41)
-  night.step()
-  expect night.surprise(0, late: 100) is :bolts
-  expect night.bed_after_run(0) is :upper_left and night.herd[0].paces > 13 + 41
-}
-
-test "if no other bed has plants, a deer walks back to its own, and its count starts again" {
-  var night = with_herd(Tube.all, [3, 0, 0, 0])
-  expect bed_after_scare(edit night, 0) is :upper_left and night.herd[0].bolts_here == 1
-  expect bed_after_scare(edit night, 0) is :upper_left and night.herd[0].bolts_here == 0
-}
-
-test "a deer whose bed is finished during its second run takes the fullest, and not the next" {
-  var night = with_herd([:upper_left, :upper_right, :lower_left, :upper_left], [1, 2, 5, 0])
-  expect bed_after_scare(edit night, 0) is :upper_left
-  night.wait_until_grazing(3)
-  night.scare(0)
-  night.leave_bites(:upper_left, 10)
-  expect night.bed_after_run(0) is :lower_left and standing_by_bed(night) == [0, 2, 5, 0]
-}
-
-test "a deer's count starts again at the bed that it takes when its own is bare" {
-  var night = with_herd(Tube.all, [1, 4, 5, 3])
-  expect bed_after_scare(edit night, 0) is :upper_left
-  night.leave_bites(:upper_left, 10)
-  while night.herd[0].tube is :upper_left and not night.is_over() { night.step() }
-  expect night.herd[0].tube is :lower_left and night.herd[0].eaten == 1
-  expect bed_after_scare(edit night, 0) is :lower_left and night.herd[0].bolts_tonight == 2
-}
-
-test "a deer's count starts again at dusk" {
-  var first = with_herd(Tube.all, [6, 6, 6, 6])
-  expect bed_after_scare(edit first, 0) is :upper_left
-  var night = with_tough_plants(first.following(seed: each(0..5)))
-  index = night.all_deer().find_where(one => one.kind == first.herd[0].kind) else panic("no deer")
-  own = night.all_deer()[index].tube
-  expect bed_after_scare(edit night, index) == own
-}
-
-test "a deer that's scared off passes over a bed that has two deer, or stays if no other has room" {
-  (plants_by_bed, last_bed, expected) = each(
-    ([Size(6), 6, 6, 6], Tube.lower_left, Tube.lower_right),
-    ([Size(6), 6, 6, 0], Tube.lower_left, Tube.lower_left),
-    ([Size(6), 6, 0, 0], Tube.upper_left, Tube.upper_left),
-  )
-
-  var night = with_herd([:upper_left, :upper_right, :upper_right, last_bed], plants_by_bed)
-  expect bed_after_scare(edit night, 0) is :upper_left
-  expect bed_after_scare(edit night, 0) == expected and night.herd[0].bolts_here == 0
-}
-
-test "a deer that has yet to come holds its place against one that's scared off" {
-  dusk = with_plants(Night.new(1), [4, 6, 5, 0])
-  var night = with_draw(dusk, [:upper_left, :lower_right, :lower_left, :upper_right])
-  night.awaited[3].tick = dawn - 1
-  expect bed_after_scare(edit night, 0) is :upper_left
-  expect bed_after_scare(edit night, 0) is :lower_left
-  expect night.beds_of_herd() == [:lower_left, :upper_right, :lower_left]
-}
-
-test "of two deer whose second runs end together, the one that came first gets the last place" {
-  var night = with_herd([:upper_left, :upper_left, :upper_right, :lower_left], [6, 6, 6, 6])
-  for _ in 0..2 {
-    for index in 0..2 { night.wait_until_grazing(index) }
-    expect night.surprise(0, late: 100) is :bolts and night.surprise(1, late: 100) is :bolts
-    _ = night.bed_after_run(0)
-  }
-
-  expect night.beds_of_herd() == [:upper_right, :lower_right, :upper_right, :lower_left]
+pub fn bed_after_scare(edit tonight: Night, index: Size) -> Tube {
+  scare(edit tonight, index)
+  bed_after_run(edit tonight, index)
 }
