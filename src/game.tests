@@ -1,3 +1,6 @@
+// Fixtures that set up a game for any test. They're here because only this file may write a Game's
+// fields.
+
 // A game in which this night is being played.
 pub fn playing(tonight: Night) -> Game { Game { ..Game.new(1), tonight, phase: :playing } }
 
