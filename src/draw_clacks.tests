@@ -1,13 +1,7 @@
 import random
-import ./helpers { remark_place }
 import ./layout { Gate }
+import ./testing/frames { drawn, remark_place }
 import ./testing/players { play, play_tick }
-
-fn drawn(tonight: Night) -> Text {
-  var frame = Frame.new((79, 24))
-  draw(edit frame, tonight)
-  frame.text()
-}
 
 test "a deer that bolts shows it, though it ignores a far clack at that moment or just after" {
   (end, flips, index) = each(
@@ -18,7 +12,7 @@ test "a deer that bolts shows it, though it ignores a far clack at that moment o
   tonight = play(Night.new(1), :scripted(flips), until: end)
   expect tonight.clacks.last_items(2).map(clack => clack.impressions[index].reaction)
     == [:bolts, :ignores]
-  expect drawn(tonight).contains("!!!")
+  expect drawn(draw, tonight).text().contains("!!!")
 }
 
 test "each deer shows its strongest reaction of the last 1.2 seconds, and nothing after that" (
@@ -28,7 +22,7 @@ test "each deer shows its strongest reaction of the last 1.2 seconds, and nothin
   while tonight.now < 900 {
     play_tick(edit tonight, :at_random(20), edit rng)
     if tonight.now % 3 != 0 { continue }
-    text = drawn(tonight)
+    text = drawn(draw, tonight).text()
     lines = text.lines()
     recent = tonight.clacks.filter(clack => tonight.now - clack.tick < 24)
     for i, visitor in tonight.herd {
@@ -55,7 +49,7 @@ test "nothing shows of the remarks of a deer that's lying in the woods" {
   var tonight = night.with_draw(dusk, [:upper_right, :lower_left, :upper_left, :lower_right])
   while not tonight.is_over() {
     tonight.step()
-    expect drawn(tonight).lines()[4].is_blank()
+    expect drawn(draw, tonight).text().lines()[4].is_blank()
   }
 
   expect tonight.herd[2].paces == 26

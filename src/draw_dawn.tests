@@ -1,6 +1,7 @@
 import random
 import ./deer { Kind }
 import ./rhythm
+import ./testing/frames { drawn }
 import ./testing/players { Player, play, play_tick }
 
 test "each kind of guess is put into words" {
@@ -28,9 +29,7 @@ test "a strip has room for any interval, even for clacks that came all at once" 
 
 // The text beside each deer's portrait: its guess in words, its strip and its record.
 fn reports(tonight: Night) -> List<List<Text>> {
-  var frame = Frame.new((79, 24))
-  draw(edit frame, game.at_dawn(tonight))
-  text = frame.text()
+  text = drawn(draw, game.at_dawn(tonight)).text()
   lines = text.lines()
     .map(line => line.char_list()[min(14, line.char_count())..].map(c => "{c}").join(""))
   [9, 13, 17, 21].map(top => copy lines[top..top + 3])

@@ -1,10 +1,10 @@
 import random
 import ./game { playing, skip_to }
-import ./helpers { remark_place, style_at }
 import ./layout { Channel, Point, Tube, at }
 import ./deer { Kind }
 import ./night { Night }
 import ./sprites
+import ./testing/frames { cells_in, half_of, remark_place }
 import ./testing/players { Player, play, play_game_tick, play_tick }
 
 // The program on a screen with no terminal.
@@ -341,9 +341,8 @@ test "the water in a tube is colored from the closed end, a column for each tent
     frame = picture(screen.game)
     tenths = 10 * screen.game.tonight.works.bamboo(tube).water / tube.capacity
     for along, down in [1, 1, 0, 0, 0, 0, -1, -1, -1, -1] {
-      style =
-        style_at(frame, tube.stone().column - along * tube.side.outward, tube.mouth.row + down)
-      expect style == if along < tenths { ink.water } else { ink.bamboo }
+      cell = at(tube.stone().column - along * tube.side.outward, tube.mouth.row + down)
+      expect cells_in(if along < tenths { ink.water } else { ink.bamboo }, frame).has(cell)
     }
 
     screen.game.step()
@@ -408,13 +407,6 @@ fn watch_pairs(seed: Int, check: fn(Night, Size, Size, List<Text>)) {
   }
 
   expect pairs >= 20
-}
-
-// The part of a line that's on this tube's side of the garden.
-fn half_of(line: Str, tube: Tube) -> Text {
-  chars = line.pad_end(79).char_list()
-  half = if tube.side is :left { chars[..39] } else { chars[40..] }
-  half.map(char => "{char}").join("")
 }
 
 test "two deer at one bed both show their heads, and each has its own caption" {
@@ -552,11 +544,8 @@ test "the best season has the most nights survived, and then the most plants" {
 // The rows above the lanes and their legend.
 const garden_rows = 19
 
-// What's drawn in the garden in this deer's coat, with a line for each row that has any of it.
-fn seen_of(kind: Kind, frame: Frame) -> List<Text> {
-  frame.runs()[..garden_rows]
-    .map(runs => runs.filter(run => run.style == ink.coat(kind)).map(run => run.text).join(""))
-    .filter(line => not line.is_empty())
+fn coat_in_garden(kind: Kind, frame: Frame) -> List<Point> {
+  cells_in(ink.coat(kind), frame).filter(cell => cell.row < garden_rows)
 }
 
 fn is_said_to_be_away(kind: Kind, frame: Frame) -> Bool {
@@ -578,7 +567,7 @@ test "a deer that leaves a bare bed and lies down isn't seen from when it's away
   while not tonight.is_over() {
     frame = picture(playing(tonight))
     expect is_said_to_be_away(kind, frame)
-    expect seen_of(kind, frame) == []
+    expect coat_in_garden(kind, frame) == []
     expect not frame.text().contains("z")
     tonight.step()
   }
@@ -586,26 +575,11 @@ test "a deer that leaves a bare bed and lies down isn't seen from when it's away
   expect tonight.herd[index].activity is :resting and tonight.herd[index].tube == Tube.all[bare]
 }
 
-// The cells of the garden that have this deer's coat.
-fn cells_of(kind: Kind, frame: Frame) -> List<Point> {
-  var cells = List<Point>()
-  for row, runs in frame.runs()[..garden_rows] {
-    var column = 0
-    for run in runs {
-      width = run.text.char_count()
-      if run.style == ink.coat(kind) { cells += List.filled_by(width, i => at(column + i, row)) }
-      column += width
-    }
-  }
-
-  cells
-}
-
 // Checks the whole picture against where the rules have each deer.
 fn expect_deer_in_their_places(tonight: Night) {
   frame = picture(playing(tonight))
   for visitor in tonight.herd {
-    cells = cells_of(visitor.kind, frame)
+    cells = coat_in_garden(visitor.kind, frame)
     is_away = is_said_to_be_away(visitor.kind, frame)
     expect is_away == (visitor.paces >= 26)
     if is_away { expect cells == [] }
@@ -656,7 +630,7 @@ test "of a deer that lies down as it comes, only its caption and its lane appear
     text = frame.text()
     expect half_of(text.lines()[10], :upper_right).contains("{kind.title} is away")
     expect text.lines()[21].starts_with(" ↗ {kind.title}")
-    expect seen_of(kind, frame) == [] and not text.contains("z")
+    expect coat_in_garden(kind, frame) == [] and not text.contains("z")
     tonight.step()
   }
 }
@@ -679,7 +653,7 @@ test "of two deer that leave one bed, the one that has lain down isn't drawn thr
   while tonight.herd[1].activity is not :resting { tonight.step() }
   frame = picture(playing(tonight))
   for kind in [Kind.fawn, :stag] {
-    expect is_said_to_be_away(kind, frame) and seen_of(kind, frame) == []
+    expect is_said_to_be_away(kind, frame) and coat_in_garden(kind, frame) == []
   }
 }
 
@@ -694,13 +668,13 @@ test "a deer at the edge of the woods flinches in its lane, and isn't seen in th
     tonight.step()
     frame = picture(playing(tonight))
     expect tonight.herd[0].paces == 26 and is_said_to_be_away(:fawn, frame)
-    expect seen_of(:fawn, frame) == [] and not frame.text().lines()[4].contains("?!")
+    expect coat_in_garden(:fawn, frame) == [] and not frame.text().lines()[4].contains("?!")
     if tonight.now is 1049 | 1050 | 1100 { activities.push(tonight.herd[0].activity) }
     if tonight.now != 1050 { continue }
     expect prediction == 950 and tonight.clacks.last()?.tube == :upper_left
     lane = 20 + Int(tonight.herd[0].drawn_for)
     expect frame.text().lines()[lane].char_list()[39] == '●'
-    expect style_at(frame, 39, lane) == ink.mood(:flinches)
+    expect cells_in(ink.mood(:flinches), frame).has(at(39, lane))
   }
 
   expect activities is [:resting, :frozen(_), :resting]
