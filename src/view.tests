@@ -1,57 +1,22 @@
 import random
-import ./game { playing, skip_to }
+import ./game { playing }
 import ./layout { Channel, Point, Tube, at }
 import ./deer { Kind }
 import ./night { Night }
 import ./sprites
 import ./testing/frames { cells_in, half_of, remark_place }
 import ./testing/players { Player, play, play_game_tick, play_tick }
-
-// The program on a screen with no terminal.
-type Screen { game: Game, session: ui.Session }
-
-fn Screen.at_dusk() -> Screen {
-  var screen = Screen { game: Game.new(1), session: ui.Session.new((80, 24)) }
-  _ = screen.text()
-  screen
-}
-
-// The night has just begun.
-fn Screen.new() -> Screen {
-  var screen = Screen.at_dusk()
-  screen.press(" ")
-  screen
-}
-
-fn Screen.text(edit self) -> Text {
-  @session.render((edit provider) => with ui.View = edit provider { show(edit @game) }).text()
-}
-
-fn Screen.press(edit self, keys: Str) {
-  @session.send_keys(keys)
-  _ = @text()
-}
-
-fn Screen.wait(edit self, count: Size) {
-  for _ in 0..count {
-    @session.advance(ticks.length)
-    _ = @text()
-  }
-}
-
-fn Screen.char_at(edit self, column: Int, row: Int) -> Char {
-  @text().lines()[row].char_list().get(column) else ' '  // A line's trailing blanks are left off.
-}
+import ./testing/screens { Screen }
 
 test "each gate's key turns its arrow, in either case" {
-  var screen = Screen.new()
+  var screen = Screen.in_play()
   expect ["◂A", "◂S", "D▸"].all(gate => screen.text().contains(gate))
   screen.press(each("asd", "ASD"))
   expect ["A▸", "S▸", "◂D"].all(gate => screen.text().contains(gate))
 }
 
 test "the stream is seen leaving each gate on the side that its arrow points to" {
-  var screen = Screen.new()
+  var screen = Screen.in_play()
   screen.press(each("", "a") + each("", "s") + each("", "d"))
   screen.wait(20)
   for gate in Gate.all {
@@ -68,7 +33,7 @@ test "the stream is seen leaving each gate on the side that its arrow points to"
 }
 
 test "a tube shows how full it is, and its spill is seen going down the channel beneath" {
-  var screen = Screen.new()
+  var screen = Screen.in_play()
   screen.wait(28)
   expect screen.text().contains("50%")
   screen.wait(20)
@@ -81,7 +46,7 @@ test "a tube shows how full it is, and its spill is seen going down the channel 
 }
 
 test "a window that's too small says so, and the water waits until it's larger" {
-  var screen = Screen.new()
+  var screen = Screen.in_play()
   screen.session.resize(each((78, 24), (80, 23)))
   expect screen.text().contains("needs 79 columns")
   screen.wait(20)
@@ -92,7 +57,7 @@ test "a window that's too small says so, and the water waits until it's larger" 
 }
 
 test "deer face the beds from both sides, and the plants that are drawn are those still standing" {
-  var screen = Screen.new()
+  var screen = Screen.in_play()
   expect screen.text().count("✿") == 24
   for _ in 0..1000 { screen.game.step() }
   expect screen.game.tonight.surviving_plants() < 24
@@ -102,7 +67,7 @@ test "deer face the beds from both sides, and the plants that are drawn are thos
 
 test "a deer's nose and its tube's stone are drawn where fright is measured between them" {
   index = each(0..4)
-  var screen = Screen.new()
+  var screen = Screen.in_play()
   while screen.game.tonight.herd.get(index)?.activity != :grazing { screen.game.step() }
   visitor = screen.game.tonight.herd[index]
   (nose, stone) = (visitor.nose(), visitor.tube.stone())
@@ -115,7 +80,7 @@ test "a deer's nose and its tube's stone are drawn where fright is measured betw
 }
 
 test "a clack shows under its own stone from the moment that it sounds, and then fades" {
-  var screen = Screen.new()
+  var screen = Screen.in_play()
   screen.wait(57)
   expect not screen.text().contains("CLACK")
   screen.wait(1)
@@ -125,7 +90,7 @@ test "a clack shows under its own stone from the moment that it sounds, and then
 }
 
 test "deer that have learned the beat say so, for a moment after each clack" {
-  var screen = Screen.new()
+  var screen = Screen.in_play()
   while screen.game.tonight.now < 1208 { screen.game.step() }
   expect screen.text().contains("CLACK") and screen.text().count("knew it") == 4
   screen.wait(40)
@@ -133,10 +98,10 @@ test "deer that have learned the beat say so, for a moment after each clack" {
 }
 
 test "the night waits behind the instructions until Space is pressed" {
-  var screen = Screen.at_dusk()
+  var screen = Screen.at_opening()
   screen.press("asd")
   screen.wait(20)
-  expect screen.text().contains("A, S and D flip") and screen.text() == Screen.at_dusk().text()
+  expect screen.text().contains("A, S and D flip") and screen.text() == Screen.at_opening().text()
   screen.press(" ")
   expect not screen.text().contains("A, S and D flip")
   screen.wait(28)
@@ -150,7 +115,7 @@ fn card_text(screen_text: Str) -> Text {
 }
 
 test "the card tells which beds a deer that's scared off passes over, and leaves the lanes clear" {
-  var screen = Screen.at_dusk()
+  var screen = Screen.at_opening()
   screen.session.resize((79, 24))
   if each(false, true) {
     screen.press(" ")
@@ -176,7 +141,7 @@ test "the card tells which beds a deer that's scared off passes over, and leaves
 
 // Where a player who has only read the card would wait for the first deer, once it's scared off.
 fn bed_by_the_card(tonight: Night) -> Tube {
-  card = card_text(Screen.at_dusk().text())
+  card = card_text(Screen.at_opening().text())
   rule = card.cut_text("Scared off twice").1.map(rest => rest.cut('.').0) else panic("no rule")
   expect rule.contains("the next bed clockwise")
 
@@ -211,7 +176,7 @@ test "in any garden, a deer that's scared off twice goes where the card says" (
 }
 
 test "a pause stops the water and the gates, and the night goes on from where it was" {
-  var screen = Screen.new()
+  var screen = Screen.in_play()
   screen.wait(28)
   before = screen.text()
   screen.press(" s")
@@ -224,7 +189,7 @@ test "a pause stops the water and the gates, and the night goes on from where it
 }
 
 test "the top line counts the plants, and the moon tells the time" {
-  var screen = Screen.new()
+  var screen = Screen.in_play()
   expect screen.text().starts_with(" 24 of 24 plants        dusk ☾···················· dawn")
   for _ in 0..1200 { screen.game.step() }
   left = screen.text().count("Ψ")
@@ -233,7 +198,7 @@ test "the top line counts the plants, and the moon tells the time" {
 }
 
 test "after a night of leaving the gates alone, nothing is left and every deer knows the rhythm" {
-  var screen = Screen.new()
+  var screen = Screen.in_play()
   while screen.game.tonight.beds.sum(each_bed => each_bed.bites_left) > 1 { screen.game.step() }
   expect not screen.text().contains("survived")
   screen.wait(1)
@@ -252,7 +217,7 @@ test "after a night of leaving the gates alone, nothing is left and every deer k
 }
 
 test "Enter, and no other key, leaves the report of a lost season, for a new one" {
-  var screen = Screen.new()
+  var screen = Screen.in_play()
   screen.wait(5)
   screen.press("\r")
   expect screen.game.tonight.now == 5
@@ -265,13 +230,13 @@ test "Enter, and no other key, leaves the report of a lost season, for a new one
   expect screen.text().contains("eats a plant in 8 seconds")
   expect screen.game.tonight.all_deer().all(visitor => visitor.ear.intervals.is_empty())
   screen.press(" ")
-  expect screen.text() == Screen.new().text()
+  expect screen.text() == Screen.in_play().text()
   screen.wait(28)
   expect screen.text().contains("50%")
 }
 
 test "whatever keys are pressed, the plants that are drawn are those that dawn counts" {
-  var screen = Screen.new(), rng = random.new(each(0..6))
+  var screen = Screen.in_play(), rng = random.new(each(0..6))
   while screen.game.phase is :playing {
     screen.press(["a", "s", "d", "x", "\r", "  "][rng.below(6)])
     ticks_left = night.dawn - screen.game.tonight.now
@@ -287,7 +252,7 @@ test "whatever keys are pressed, the plants that are drawn are those that dawn c
 
 test "each tube's spill is seen in every cell of the channel beneath it" {
   tube = each(Tube.all)
-  var screen = Screen.new()
+  var screen = Screen.in_play()
   if tube.side is :right { screen.press("s") }
   while not screen.game.tonight.works.bamboo(tube).is_tipped() { screen.game.step() }
 
@@ -300,7 +265,7 @@ test "each tube's spill is seen in every cell of the channel beneath it" {
 }
 
 test "dawn gives its verdict on the night, and none on a season that goes on" {
-  var screen = Screen.new(), rng = random.new(0)
+  var screen = Screen.in_play(), rng = random.new(0)
   for _ in 0..night.dawn { screen.game.step() }
   screen.press("\r")
   screen.press(" ")
@@ -316,7 +281,7 @@ test "dawn gives its verdict on the night, and none on a season that goes on" {
 
 test "each tube shows its own water, and has its mouth down from its tip until it falls back" {
   tube = each(Tube.all)
-  var screen = Screen.new()
+  var screen = Screen.in_play()
   if tube.side is :right { screen.press("s") }
   (column, row) = (tube.mouth.column, tube.mouth.row)
   post = (column + tube.stone().column) / 2
@@ -334,7 +299,7 @@ test "each tube shows its own water, and has its mouth down from its tip until i
 
 test "the water in a tube is colored from the closed end, a column for each tenth that it holds" {
   tube = each(Tube.all)
-  var screen = Screen.new()
+  var screen = Screen.in_play()
   if tube.side is :right { screen.press("s") }
   if tube is :lower_left | :lower_right { screen.press("ad") }
   while not screen.game.tonight.works.bamboo(tube).is_tipped() {
@@ -350,7 +315,7 @@ test "the water in a tube is colored from the closed end, a column for each tent
 }
 
 test "two clacks at once are both shown, each under its own stone" {
-  var screen = Screen.new()
+  var screen = Screen.in_play()
   for (wait, key) in [(20, "d"), (60, "s"), (110, "s"), (28, "")] {
     screen.wait(wait)
     screen.press(key)
@@ -361,7 +326,7 @@ test "two clacks at once are both shown, each under its own stone" {
 }
 
 test "each deer shows its own reaction to a clack, above its own head" {
-  var screen = Screen.new(), rng = random.new(each(0..3)), seen = Set<Char>()
+  var screen = Screen.in_play(), rng = random.new(each(0..3)), seen = Set<Char>()
   while screen.game.tonight.now < night.dawn - 1 {
     play_game_tick(edit screen.game, :at_random(20), edit rng)
     clack = screen.game.tonight.clacks.last() else continue
@@ -446,14 +411,8 @@ test "two deer at one bed each show their own remark, in the order that they sta
   })
 }
 
-// Skips to the end of the night, which leaves this many bites in each bed.
-fn Screen.end_night_with(edit self, bites: [Size; 4]) {
-  skip_to(edit @game, night.just_before_dawn(@game.tonight, bites))
-  @game.step()
-}
-
 test "dawn counts out of that dusk's plants, and Enter shows the next garden until Space" {
-  var screen = Screen.new()
+  var screen = Screen.in_play()
   screen.end_night_with([6 * 160, 2 * 160 + 80, 160, 0])
   expect screen.text().contains("10 of 24 plants survived")
   screen.press("\r")
@@ -476,7 +435,7 @@ test "dawn counts out of that dusk's plants, and Enter shows the next garden unt
 }
 
 test "the screen shows which night it is, at dusk, in play, in a pause and at dawn" {
-  var screen = Screen.at_dusk()
+  var screen = Screen.at_opening()
   for number in 1..=5 {
     for key in ["", " ", " ", " "] {
       screen.press(key)
@@ -491,20 +450,8 @@ test "the screen shows which night it is, at dusk, in play, in a pause and at da
   expect screen.text().contains("Night 1 of 5") and screen.text().count("✿") == 24
 }
 
-// Plays a night for each of these counts, and stops at the last one's dawn.
-fn Screen.play_season(edit self, counts: [Size]) {
-  for i, count in counts {
-    if i > 0 { @press("\r") }
-    @press(" ")
-    whole = @game.tonight.beds[0].bites_per_plant
-    var bites: [Size; 4] = [0; 4]
-    for bed in 0..4 { bites[bed] = (count - 6 * bed).clamp(0, 6) * whole }
-    @end_night_with(bites)
-  }
-}
-
 test "a season's last dawn says how it went, with each night's count and the best season" {
-  var screen = Screen.at_dusk()
+  var screen = Screen.at_opening()
   screen.play_season([24, 23, 20, 14, 13])
   expect screen.text().lines()[4..8].map(line => line.trim()) == [
     "13 of 15 plants survived the night. The season was won.",
@@ -524,7 +471,7 @@ test "a season's last dawn says how it went, with each night's count and the bes
 }
 
 test "the best season has the most nights survived, and then the most plants" {
-  var screen = Screen.at_dusk()
+  var screen = Screen.at_opening()
   seasons: List<(List<Size>, Str)> = [
     ([20, 20, 0], "lost on night 3"),
     ([4, 3, 2, 1, 0], "lost on night 5"),
@@ -694,7 +641,7 @@ test "a deer that's lying in the woods when the last plant goes lies down in its
 
 test "the same keys at the same moments give the same season, whether or not it's drawn" {
   set_time_limit(120s)
-  var screen = Screen.at_dusk(), unseen = Game.new(1), has_lain_down = false
+  var screen = Screen.at_opening(), unseen = Game.new(1), has_lain_down = false
   while unseen.best is none {
     screen.press("\r")
     screen.press(" ")
@@ -713,7 +660,7 @@ test "the same keys at the same moments give the same season, whether or not it'
     }
 
     expect screen.game.tonight.clacks == unseen.tonight.clacks
-    expect screen.text() == Screen { ..Screen.at_dusk(), game: unseen }.text()
+    expect screen.text() == Screen { ..Screen.at_opening(), game: unseen }.text()
   }
 
   expect has_lain_down
@@ -773,7 +720,7 @@ test "dawn's verdict on a night that began with 24 plants goes by how many survi
     (20, "The deer will tell their fawns about this garden."),
   )
 
-  var screen = Screen.at_dusk()
+  var screen = Screen.at_opening()
   screen.play_season([survivors])
   expect screen.text().lines()[5..7].map(line => line.trim())
     == ["{survivors} of 24 plants survived the night", verdict]
@@ -785,7 +732,7 @@ test "dawn's verdict on a later night goes by the share of that dusk's plants" {
     (4, "You caught them out now and then."),
   )
 
-  var screen = Screen.new()
+  var screen = Screen.in_play()
   screen.end_night_with([6 * 160, 4 * 160, 160, 0])
   screen.press("\r")
   screen.play_season([survivors])
@@ -794,13 +741,13 @@ test "dawn's verdict on a later night goes by the share of that dusk's plants" {
 }
 
 test "a season that one plant survives was won with 1 plant, in the singular" {
-  var screen = Screen.at_dusk()
+  var screen = Screen.at_opening()
   screen.play_season([1, 1, 1, 1, 1])
   expect screen.text().lines()[7].trim() == "Your best season was won with 1 plant."
 }
 
 test "the first bite takes a plant's flower, but it keeps its stem and still counts" {
-  var screen = Screen.new()
+  var screen = Screen.in_play()
   while not screen.game.tonight.herd.any(visitor => visitor.activity is :grazing) {
     expect screen.text().count("✿") == 24
     screen.wait(1)
@@ -811,7 +758,7 @@ test "the first bite takes a plant's flower, but it keeps its stem and still cou
 }
 
 test "the top line ends with what the keys do, at the start, at dusk, in play, in a pause and at dawn" {
-  var screen = Screen.at_dusk()
+  var screen = Screen.at_opening()
   for _ in 1..=5 {
     for (key, help) in [("", "begin"), (" ", "pause"), (" ", "go on"), (" ", "pause")] {
       screen.press(key)
@@ -827,7 +774,7 @@ test "the top line ends with what the keys do, at the start, at dusk, in play, i
 }
 
 test "a larger window has the same picture in its middle, with only blanks around it" {
-  var screen = Screen.at_dusk()
+  var screen = Screen.at_opening()
   screen.session.resize((79, 24))
   var expected = Frame.new((120, 40))
   for row, line in screen.text().lines() { expected.put(20, 8 + row, line, ink.plain) }
