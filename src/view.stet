@@ -43,7 +43,7 @@ fn respond(edit game: Game) {
   if game.phase is :playing and ui.every("tick", ticks.length) { game.step() }
 }
 
-fn picture(game: Game) -> Frame {
+pub fn picture(game: Game) -> Frame {
   var frame = Frame.new((layout.columns, layout.rows))
   darken(edit frame)
   if game.phase is :dawn {

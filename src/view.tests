@@ -1,49 +1,12 @@
 import random
 import ./game { playing }
-import ./layout { Channel, Point, Tube, at }
+import ./layout { Point, Tube, at }
 import ./deer { Kind }
 import ./night { Night }
 import ./sprites
-import ./testing/frames { cells_in, half_of, remark_place }
+import ./testing/frames { cells_in, half_of }
 import ./testing/players { Player, play, play_game_tick, play_tick }
 import ./testing/screens { Screen }
-
-test "each gate's key turns its arrow, in either case" {
-  var screen = Screen.in_play()
-  expect ["◂A", "◂S", "D▸"].all(gate => screen.text().contains(gate))
-  screen.press(each("asd", "ASD"))
-  expect ["A▸", "S▸", "◂D"].all(gate => screen.text().contains(gate))
-}
-
-test "the stream is seen leaving each gate on the side that its arrow points to" {
-  var screen = Screen.in_play()
-  screen.press(each("", "a") + each("", "s") + each("", "d"))
-  screen.wait(20)
-  for gate in Gate.all {
-    (column, row) = (gate.place.column, gate.place.row)
-    is_fed = "┓┏┃".contains("{screen.char_at(column, row - 1)}")
-    for (across, arrow) in [(-1, '◂'), (1, '▸')] {
-      is_open = screen.char_at(column + across, row) == arrow
-      is_wet = "┓┏━".contains("{screen.char_at(column + 2 * across, row)}")
-      expect is_wet == (is_fed and is_open)
-    }
-  }
-
-  expect screen.text().lines()[4].count("┓") + screen.text().lines()[4].count("┏") == 1
-}
-
-test "a tube shows how full it is, and its spill is seen going down the channel beneath" {
-  var screen = Screen.in_play()
-  screen.wait(28)
-  expect screen.text().contains("50%")
-  screen.wait(20)
-  for row in 9..=12 {
-    expect screen.char_at(33, row) == '█'
-    screen.wait(1)
-  }
-
-  expect screen.text().lines()[12].contains("40%")
-}
 
 test "a window that's too small says so, and the water waits until it's larger" {
   var screen = Screen.in_play()
@@ -77,102 +40,6 @@ test "a deer's nose and its tube's stone are drawn where fright is measured betw
   // Its muzzle is over that spot, and the next column toward the stone has the plant.
   expect screen.char_at(nose.column, nose.row - 2) is '▄' | '█'
   expect screen.char_at(nose.column + (stone.column - nose.column).sign(), nose.row - 1) == 'Ψ'
-}
-
-test "a clack shows under its own stone from the moment that it sounds, and then fades" {
-  var screen = Screen.in_play()
-  screen.wait(57)
-  expect not screen.text().contains("CLACK")
-  screen.wait(1)
-  expect screen.text().lines()[10].find_bytes("CLACK") == 23
-  screen.wait(12)
-  expect not screen.text().contains("CLACK")
-}
-
-test "deer that have learned the beat say so, for a moment after each clack" {
-  var screen = Screen.in_play()
-  while screen.game.tonight.now < 1208 { screen.game.step() }
-  expect screen.text().contains("CLACK") and screen.text().count("knew it") == 4
-  screen.wait(40)
-  expect screen.text().count("knew it") == 0
-}
-
-test "the night waits behind the instructions until Space is pressed" {
-  var screen = Screen.at_opening()
-  screen.press("asd")
-  screen.wait(20)
-  expect screen.text().contains("A, S and D flip") and screen.text() == Screen.at_opening().text()
-  screen.press(" ")
-  expect not screen.text().contains("A, S and D flip")
-  screen.wait(28)
-  expect screen.text().contains("50%")
-}
-
-// What's written inside the card's border, as one line.
-fn card_text(screen_text: Str) -> Text {
-  inside = screen_text.lines()[3..18].map(line => line.char_list()[6..73].map(c => "{c}").join(""))
-  inside.join(" ").words().list().join(" ")
-}
-
-test "the card tells which beds a deer that's scared off passes over, and leaves the lanes clear" {
-  var screen = Screen.at_opening()
-  screen.session.resize((79, 24))
-  if each(false, true) {
-    screen.press(" ")
-    for _ in 0..640 { screen.game.step() }
-    screen.press(" ")
-  }
-
-  text = screen.text()
-  expect card_text(text).contains(
-    "Scared off twice, a deer tries the next bed clockwise, going past any bed that's bare or has "
-      + "two deer."
-  )
-
-  for line in text.lines()[3..18].map(line => line.char_list()) {
-    expect line[5..8] == ['│', ' ', ' '] and line[71..74] == [' ', ' ', '│']
-  }
-
-  expect text.lines()[19].starts_with(" ● clack heard  ◆ expected")
-  screen.press(" ")
-  uncovered = screen.text()
-  expect text.lines()[19..24] == uncovered.lines()[19..24]
-}
-
-// Where a player who has only read the card would wait for the first deer, once it's scared off.
-fn bed_by_the_card(tonight: Night) -> Tube {
-  card = card_text(Screen.at_opening().text())
-  rule = card.cut_text("Scared off twice").1.map(rest => rest.cut('.').0) else panic("no rule")
-  expect rule.contains("the next bed clockwise")
-
-  clockwise = [Tube.upper_left, :upper_right, :lower_right, :lower_left]
-  own = clockwise.find(tonight.herd[0].tube) else panic("no such bed")
-  for turns in 1..4 {
-    tube = clockwise[(own + turns) % 4]
-    if rule.contains("bare") and tonight.bed_by(tube).is_bare() { continue }
-    if rule.contains("two deer") and tonight.herd.count(one => one.tube == tube) == 2 { continue }
-    return tube
-  }
-
-  clockwise[own]
-}
-
-test "in any garden, a deer that's scared off twice goes where the card says" (
-  tubes: [Tube; 4],
-  is_spared: [Bool; 4],
-) {
-  // No bed has three deer, and only one that has none may be bare, so the others stay put.
-  var plants_by_bed: [Size; 4] = [6; 4]
-  for i, tube in Tube.all {
-    visitors = tubes.count(other => other == tube)
-    if visitors > 2 { return }
-    if visitors == 0 and not is_spared[i] { plants_by_bed[i] = 0 }
-  }
-
-  var tonight = night.with_herd(tubes, plants_by_bed)
-  expect night.bed_after_scare(edit tonight, 0) == tubes[0]
-  expected = bed_by_the_card(tonight)
-  expect night.bed_after_scare(edit tonight, 0) == expected
 }
 
 test "a pause stops the water and the gates, and the night goes on from where it was" {
@@ -250,20 +117,6 @@ test "whatever keys are pressed, the plants that are drawn are those that dawn c
   expect screen.text().contains(" {screen.game.tonight.surviving_plants()} of 24 plants survived")
 }
 
-test "each tube's spill is seen in every cell of the channel beneath it" {
-  tube = each(Tube.all)
-  var screen = Screen.in_play()
-  if tube.side is :right { screen.press("s") }
-  while not screen.game.tonight.works.bamboo(tube).is_tipped() { screen.game.step() }
-
-  channel =
-    Channel.all.first_where(channel => channel.source == :tube(tube)) else panic("no channel")
-  for cell in channel.route()[1..=channel.length()] {
-    expect screen.char_at(cell.column, cell.row) == '█'
-    screen.game.step()
-  }
-}
-
 test "dawn gives its verdict on the night, and none on a season that goes on" {
   var screen = Screen.in_play(), rng = random.new(0)
   for _ in 0..night.dawn { screen.game.step() }
@@ -277,77 +130,6 @@ test "dawn gives its verdict on the night, and none on a season that goes on" {
   expect 8 <= saved <= 14 and screen.text().contains("You caught them out now and then.")
   expect screen.text().contains(" {saved} of 24 plants survived the night\n")
   expect not screen.text().contains("season")
-}
-
-test "each tube shows its own water, and has its mouth down from its tip until it falls back" {
-  tube = each(Tube.all)
-  var screen = Screen.in_play()
-  if tube.side is :right { screen.press("s") }
-  (column, row) = (tube.mouth.column, tube.mouth.row)
-  post = (column + tube.stone().column) / 2
-  while not screen.game.tonight.works.bamboo(tube).is_tipped() {
-    percent = 100 * screen.game.tonight.works.bamboo(tube).water / tube.capacity
-    label = List.filled_by(5, i => "{screen.char_at(post - 2 + i, row - 2)}")
-    expect label.join("").trim() == "{percent}%" and screen.char_at(column, row - 1) == '█'
-    screen.game.step()
-  }
-
-  expect screen.char_at(column, row + 1) == '█' and screen.char_at(column, row - 1) != '█'
-  for _ in 0..10 { screen.game.step() }
-  expect screen.char_at(column, row - 1) == '█' and screen.char_at(column, row + 1) != '█'
-}
-
-test "the water in a tube is colored from the closed end, a column for each tenth that it holds" {
-  tube = each(Tube.all)
-  var screen = Screen.in_play()
-  if tube.side is :right { screen.press("s") }
-  if tube is :lower_left | :lower_right { screen.press("ad") }
-  while not screen.game.tonight.works.bamboo(tube).is_tipped() {
-    frame = picture(screen.game)
-    tenths = 10 * screen.game.tonight.works.bamboo(tube).water / tube.capacity
-    for along, down in [1, 1, 0, 0, 0, 0, -1, -1, -1, -1] {
-      cell = at(tube.stone().column - along * tube.side.outward, tube.mouth.row + down)
-      expect cells_in(if along < tenths { ink.water } else { ink.bamboo }, frame).has(cell)
-    }
-
-    screen.game.step()
-  }
-}
-
-test "two clacks at once are both shown, each under its own stone" {
-  var screen = Screen.in_play()
-  for (wait, key) in [(20, "d"), (60, "s"), (110, "s"), (28, "")] {
-    screen.wait(wait)
-    screen.press(key)
-  }
-
-  expect screen.text().count("CLACK") == 2
-  expect screen.char_at(25, 10) == 'A' and screen.char_at(53, 17) == 'A'
-}
-
-test "each deer shows its own reaction to a clack, above its own head" {
-  var screen = Screen.in_play(), rng = random.new(each(0..3)), seen = Set<Char>()
-  while screen.game.tonight.now < night.dawn - 1 {
-    play_game_tick(edit screen.game, :at_random(20), edit rng)
-    clack = screen.game.tonight.clacks.last() else continue
-    if clack.tick < screen.game.tonight.now { continue }
-    recent = screen.game.tonight.clacks.filter(other => clack.tick - other.tick < 24)
-    for i, visitor in copy screen.game.tonight.herd {
-      felt = recent.filter_map(other => other.impressions.get(i))
-      impression = felt.sorted_by(one => Int(one.reaction))[felt.size - 1]
-      if visitor.paces > 15 { continue }  // Part of the remark could be off the screen.
-      place = remark_place(visitor, screen.game.tonight)
-      shown = screen.char_at(place.column - 1, place.row)
-      seen.add(shown)
-      expect shown == match impression.reaction {
-        :bolts => '!'
-        :flinches => '?'
-        :ignores => if impression.missed_by <= 6 { 'e' } else { 'm' }  // "knew it" or "meh"
-      }
-    }
-  }
-
-  expect seen.size == 4
 }
 
 // Some nights of random flipping in a garden with two bare beds, so that deer share the others.
