@@ -1,4 +1,5 @@
 // The gates, the channels and the tubes, as the player sees them.
+import /src/game { Game }
 import /src/ink
 import /src/layout { Channel, Gate, Tube, at }
 import /src/testing/frames { cells_in }
@@ -89,4 +90,36 @@ test "each tube's spill is seen in every cell of the channel beneath it" {
     expect screen.char_at(cell.column, cell.row) == '█'
     screen.game.step()
   }
+}
+
+test "the first night that README.md walks through goes as it shows, whichever deer come" (
+  seed: Int,
+) {
+  set_time_limit(120s)
+  var screen = Screen { ..Screen.at_opening(), game: Game.new(seed) }
+  screen.press(" ")
+  screen.wait(28)
+  middle = List.filled_by(8, row => {
+    List.filled_by(29, column => "{screen.char_at(25 + column, 2 + row)}").join("")
+  })
+
+  expect middle == [
+    "              ┃              ",
+    "          ┏━━◂S ──╮          ",
+    "        ┏◂A ╮   ╭ D▸╮        ",
+    "   50%  ┃   │   │   │  0%    ",
+    "      ▄▄██  │   │  ██▄▄      ",
+    "  ▄▄██▀▀    │   │    ▀▀██▄▄  ",
+    "██▀▀║       │   │       ║▀▀██",
+    "●   ╨   │   │   │   │   ╨   ●",
+  ]
+
+  screen.press("s")
+  screen.wait(100)
+  expect screen.text().lines()[5].contains("67%")
+  screen.press("s")
+  screen.wait(29)
+  expect not screen.text().lines()[10].contains("CLACK")
+  screen.wait(1)
+  expect screen.text().lines()[10].contains("CLACK")
 }
